@@ -1,0 +1,117 @@
+// Divides a trimmed sheet into panels.
+import ./fold { Fold, PanelIndex, wraps_around }
+import ./length { Ticks }
+
+pub type Step = Int where 1 <= it <= 10_000
+
+// Only this module can make a Layout, so every one that's drawn keeps these rules.
+pub type Layout {
+  pub readonly fold: Fold,
+  pub readonly sheet: Ticks,
+  pub readonly allowance: Ticks,
+  pub readonly widths: List<Int>,
+}
+  claim @widths.size == @fold.panels
+  claim every width in @widths { width > 0 }
+  // The widths add up exactly to the trimmed sheet.
+  claim @widths.sum() == @sheet
+  // A panel that tucks inside another is narrower by at least the allowance.
+  claim tucks_are_narrower(@fold, @widths, @allowance)
+  // A gate's flaps match, and each stops at least an allowance short of the middle.
+  claim if @fold.style == :gate {
+    @widths[0] == @widths[@widths.size - 1] and 4 * @widths[0] + 2 * @allowance <= @sheet
+  }
+
+spec fn tucks_are_narrower(fold: Fold, widths: [Int], allowance: Int) -> Bool {
+  every inner in 0..widths.size {
+    every outer in 0..widths.size {
+      if fold.tucks_inside(inner, outer) { widths[inner] + allowance <= widths[outer] }
+    }
+  }
+}
+
+// Where panels tuck in, they're made whole multiples of `step` as far as the sheet allows. Returns
+// none if the allowances would leave nothing of some panel.
+pub fn divide(fold: Fold, sheet: Ticks, allowance: Ticks, step: Step) -> Layout? {
+  claim if result is some(made) {
+    made.fold == fold and made.sheet == sheet and made.allowance == allowance
+  }
+
+  claim if sheet >= 30 * (allowance + step) { result is not none }
+
+  widths = match fold.style {
+    :half | :zigzag => share_evenly(sheet, fold.panels)
+    :gate => gate_widths(fold, sheet, allowance, step)
+    :roll | :parallel | :wrapped => stepped_widths(fold, sheet, allowance, step)
+  }
+
+  if widths.any(width => width <= 0) { return none }
+  Layout { fold, sheet, allowance, widths }
+}
+
+// The first shares get whatever doesn't divide, so that a cover is never the narrower panel.
+fn share_evenly(total: Int, count: Int) -> List<Int> {
+  List.filled_by(count, index => share(total, count, index))
+}
+
+fn share(total: Int, count: Int, index: Int) -> Int {
+  total.floor_div(count) + if index < total.floor_mod(count) { 1 } else { 0 }
+}
+
+fn gate_widths(fold: Fold, sheet: Ticks, allowance: Ticks, step: Step) -> List<Int> {
+  flap = (sheet - 2 * allowance).floor_div(4).floor_div(step) * step
+  middle = sheet - 2 * flap
+  if fold.panels == 3 { return [flap, middle, flap] }
+  [flap, share(middle, 2, 0), share(middle, 2, 1), flap]
+}
+
+// Divides a sheet that's rounded up to whole steps, and takes the excess off the innermost panel,
+// which is always safe to narrow.
+fn stepped_widths(fold: Fold, sheet: Ticks, allowance: Ticks, step: Step) -> List<Int> {
+  require fold.style is :roll | :parallel | :wrapped
+  claim result.size == fold.panels and result.sum() == sheet
+  claim tucks_are_narrower(fold, result, allowance)
+  claim if sheet >= 30 * (allowance + step) {
+    every width in result { width > 0 }
+  }
+
+  sheet_steps = sheet.ceil_div(step)
+  in_steps = nested_widths(fold, sheet_steps, allowance.ceil_div(step))
+  var widths = in_steps.map(steps => steps * step)
+  widths[fold.panels - 1] -= sheet_steps * step - sheet
+  widths
+}
+
+// Two equal covers, and then the panels that go inside them.
+fn nested_widths(fold: Fold, sheet: Ticks, allowance: Ticks) -> List<Int> {
+  require fold.style is :roll | :parallel | :wrapped
+  claim result.size == fold.panels and result.sum() == sheet
+  claim tucks_are_narrower(fold, result, allowance)
+  claim if sheet >= 30 * allowance and sheet >= 30 {
+    every width in result { width > 0 }
+  }
+
+  inner_count = fold.panels - 2
+  narrowings = List.filled_by(fold.panels, panel => fold.depth(panel) * allowance)
+  full_width = sheet + narrowings.sum()
+  cover = full_width.ceil_div(fold.panels)
+  List.filled_by(fold.panels, panel => {
+    if panel < 2 { return cover }
+    share(full_width - 2 * cover, inner_count, panel - 2) - narrowings[panel]
+  })
+}
+
+// The width of the folded piece.
+pub fn Layout.widest(self) -> Int {
+  claim @widths.has(result) and every width in @widths { width <= result }
+
+  @widths.max() else panic("a layout has at least two panels")
+}
+
+// The harm to rule out: no panel jams against a crease that's folded around it.
+pub proof fn nothing_buckles(layout: Layout, crease: PanelIndex, panel: PanelIndex) {
+  require crease < layout.fold.panels - 1 and panel < layout.fold.panels
+  require wraps_around(layout.fold, crease, panel)
+  claim layout.widths[panel] + layout.allowance <= layout.widths[crease]
+  claim layout.widths[panel] + layout.allowance <= layout.widths[crease + 1]
+}
