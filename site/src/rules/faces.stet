@@ -1,0 +1,77 @@
+// Where the panels and creases are on each face, measured from that face's left trimmed edge.
+import ./fold { Fold }
+import ./layout { Layout }
+
+// The outside is the front of the sheet. Turning it over, left to right, shows the inside.
+pub table Face | label: Str | side: Str {
+  outside      | "Outside"  | "front"
+  inside       | "Inside"   | "back"
+}
+
+pub table Role | label: Str {
+  front_cover  | "Front cover"
+  back_cover   | "Back cover"
+  tucked       | "Tucks in"
+  inner        | "Inner page"
+}
+
+pub data Span { key panel: Int, left: Int, right: Int }
+pub data Crease { key at: Int, is_valley: Bool }
+
+pub fn span(layout: Layout, face: Face, panel: Int) -> Span {
+  require 0 <= panel < layout.fold.panels
+
+  (start, end) = (layout.widths[..panel].sum(), layout.widths[..panel + 1].sum())
+  match face {
+    :inside => Span { panel, left: start, right: end }
+    :outside => Span { panel, left: layout.sheet - end, right: layout.sheet - start }
+  }
+}
+
+// A face's panels, from left to right.
+pub fn spans(layout: Layout, face: Face) -> List<Span> {
+  claim result.size == layout.fold.panels
+  claim every one in result { one.right - one.left == layout.widths[one.panel] }
+
+  // They cover the sheet, with no gap and no overlap.
+  claim result[0].left == 0 and result[result.size - 1].right == layout.sheet
+  claim every i in 1..result.size { result[i].left == result[i - 1].right }
+
+  count = layout.fold.panels
+  List.filled_by(count, i => span(layout, face, if face == :inside { i } else { count - 1 - i }))
+}
+
+// A face's creases, from left to right.
+pub fn creases(layout: Layout, face: Face) -> List<Crease> {
+  claim result.size == layout.fold.panels - 1
+  claim every i in 0..result.size { result[i].at == spans(layout, face)[i].right }
+
+  panels = spans(layout, face)
+  List.filled_by(panels.size - 1, i => {
+    crease = min(panels[i].panel, panels[i + 1].panel)
+    Crease { at: panels[i].right, is_valley: layout.fold.is_valley(crease) == (face == :inside) }
+  })
+}
+
+// The back's creases mirror the front's, and a valley on one is a mountain on the other.
+pub proof fn faces_mirror(layout: Layout, i: Size) {
+  require i < layout.fold.panels - 1
+
+  spec front = creases(layout, :outside)[i]
+  spec back = creases(layout, :inside)[layout.fold.panels - 2 - i]
+  claim back.at == layout.sheet - front.at
+  claim back.is_valley != front.is_valley
+}
+
+pub fn role(fold: Fold, face: Face, panel: Int) -> Role {
+  // An odd number of zigzag panels leaves the last one with its inside showing.
+  back_face = if fold.style == :zigzag and fold.panels % 2 == 1 {
+    Face.inside
+  } else {
+    Face.outside
+  }
+
+  if fold.layer(panel) == fold.layers() - 1 and face == :outside { return :front_cover }
+  if fold.layer(panel) == 0 and face == back_face { return :back_cover }
+  if fold.depth(panel) > 0 { :tucked } else { :inner }
+}
