@@ -6,7 +6,6 @@
 
 pub const millimeter = 1_000_000
 pub const inch = 25_400_000
-pub const micron = 1000
 
 pub type Nanometers = Int where 0 <= it <= 10_000 * millimeter
 pub type Ticks = Int where 0 <= it <= 4_000_000

@@ -1,0 +1,130 @@
+// Everything that a person enters.
+import ./fold { Fold }
+import ./length { Nanometers, Ticks, Unit, inch, millimeter }
+import ./paper { Grammage, SheetSize, Side, Stock, Thickness }
+
+pub type Margin = Int where 0 <= it <= inch
+pub type Leeway = Int where inch / 100 <= it <= inch / 2
+
+// A length that's none has been left blank, and follows the paper and the unit.
+pub data Design {
+  unit: Unit = :millimeters,
+  width: Side = SheetSize.a4.long,
+  height: Side = SheetSize.a4.short,
+  thickness: Thickness = Stock.silk.thickness,
+  grammage: Grammage = Stock.silk.grammage,
+  fold: Fold = Fold { style: :roll, panels: 3 },
+  rounds_to_ruler: Bool = true,
+  allowance: Leeway? = none,
+  bleed: Margin? = none,
+  safe_margin: Margin? = none,
+}
+
+// The lengths that can be typed, and the limits to tell someone who goes outside them.
+pub table Measure | label: Str       | least: Nanometers | most: Nanometers {
+  width           | "Width"          | 2 * inch          | 60 * inch
+  height          | "Height"         | 2 * inch          | 60 * inch
+  thickness       | "Thickness"      | inch / 1000       | inch / 20
+  allowance       | "Tuck allowance" | inch / 100        | inch / 2
+  bleed           | "Bleed"          | 0                 | inch
+  safe_margin     | "Safe margin"    | 0                 | inch
+}
+
+// The limits are rounded inward, so that both can be typed as they're shown.
+pub fn Measure.limits(self, unit: Unit) -> (Int, Int) {
+  (@least.ceil_div(unit.tick), @most / unit.tick)
+}
+
+pub fn Design.entered(self, measure: Measure) -> Nanometers? {
+  match measure {
+    :width => @width
+    :height => @height
+    :thickness => @thickness
+    :allowance => try @allowance
+    :bleed => try @bleed
+    :safe_margin => try @safe_margin
+  }
+}
+
+// What stands in for a blank, or none for a length that has to be given.
+pub fn Design.usual(self, measure: Measure) -> Nanometers? {
+  is_metric = @unit == :millimeters
+  match measure {
+    :width | :height | :thickness => none
+    :allowance => @suggested_allowance()
+    :bleed => if is_metric { 3 * millimeter } else { inch / 8 }
+    :safe_margin => if is_metric { 5 * millimeter } else { inch / 4 }
+  }
+}
+
+// A rule of thumb: a millimeter for the folding machine's drift, and three thicknesses for the
+// paper that goes round the bend, rounded up to a mark on the ruler.
+pub fn Design.suggested_allowance(self) -> Nanometers {
+  claim result >= millimeter + 3 * @thickness
+
+  mark = @unit.ruler_mark * @unit.tick
+  (millimeter + 3 * @thickness).ceil_div(mark) * mark
+}
+
+// The length in use, just as its field shows it.
+pub fn Design.ticks(self, measure: Measure) -> Ticks {
+  @unit.ticks(@entered(measure) else @usual(measure) else panic("a blank has a usual length"))
+}
+
+pub data OutOfRange {}
+
+// Sets a length, or with none leaves it blank.
+pub fn Design.enter(edit self, measure: Measure, length: Nanometers?) {
+  claim if fails { identical(self, old self) } else { @entered(measure) == length }
+  claim every other: Measure {
+    other == measure or @entered(other) == (old self).entered(other)
+  }
+
+  given = length else return @clear(measure)
+  match measure {
+    :width => @width = Side.of(given) else fail OutOfRange {}
+    :height => @height = Side.of(given) else fail OutOfRange {}
+    :thickness => @thickness = Thickness.of(given) else fail OutOfRange {}
+    :allowance => @allowance = Leeway.of(given) else fail OutOfRange {}
+    :bleed => @bleed = Margin.of(given) else fail OutOfRange {}
+    :safe_margin => @safe_margin = Margin.of(given) else fail OutOfRange {}
+  }
+}
+
+fn Design.clear(edit self, measure: Measure) {
+  match measure {
+    :width | :height | :thickness => fail OutOfRange {}
+    :allowance => @allowance = none
+    :bleed => @bleed = none
+    :safe_margin => @safe_margin = none
+  }
+}
+
+// The standard size that the sheet is, whichever way round.
+pub fn Design.sheet_size(self) -> SheetSize? {
+  SheetSize.all.first_where(
+    it => it.long == max(@width, @height) and it.short == min(@width, @height)
+  )
+}
+
+// Keeps the sheet the way round that it was, and changes to the unit that the size is sold in.
+pub fn Design.choose_sheet_size(edit self, size: SheetSize) {
+  (@width, @height) = if @width >= @height {
+    (size.long, size.short)
+  } else {
+    (size.short, size.long)
+  }
+
+  @unit = size.unit
+}
+
+pub fn Design.turn_sheet(edit self) { (@width, @height) = (@height, @width) }
+
+pub fn Design.stock(self) -> Stock? {
+  Stock.all.first_where(it => it.grammage == @grammage and it.thickness == @thickness)
+}
+
+pub fn Design.choose_stock(edit self, stock: Stock) {
+  @grammage = stock.grammage
+  @thickness = stock.thickness
+}

@@ -1,0 +1,35 @@
+test "a field takes just the range that it names" (unit: Unit, measure: Measure) {
+  var design = Design { unit }
+  (least, most) = measure.limits(unit)
+  for ticks in [least, most] {
+    design.enter(measure, ticks * unit.tick)
+    expect design.ticks(measure) == ticks
+  }
+
+  expect design.enter(measure, (most + 1) * unit.tick) fails OutOfRange {}
+  if least > 0 {
+    expect design.enter(measure, (least - 1) * unit.tick) fails OutOfRange {}
+  }
+}
+
+test "thicker paper gets a larger allowance, unless one was entered" {
+  var design = Design {}
+  expect design.ticks(:allowance) == 150
+  design.choose_stock(:uncoated_card)
+  expect design.ticks(:allowance) == 250
+  design.unit = :inches
+  expect design.ticks(:allowance) == 1250
+  design.enter(:allowance, inch / 10)
+  design.choose_stock(:office)
+  expect design.ticks(:allowance) == 1000
+}
+
+test "a turned sheet is still a standard size, and stays turned" {
+  var design = Design {}
+  design.turn_sheet()
+  expect design.sheet_size() == SheetSize.a4
+  design.choose_sheet_size(:letter)
+  expect (design.ticks(:width), design.ticks(:height)) == (85_000, 110_000)
+  design.enter(:width, 9 * inch)
+  expect design.sheet_size() is none
+}

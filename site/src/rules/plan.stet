@@ -1,0 +1,73 @@
+// A design, worked out in ticks of its unit. Every figure and drawing comes from one of these.
+import ./design { Design }
+import ./faces { Span }
+import ./layout { Layout, divide }
+import ./length { Ticks, Unit }
+
+pub data Plan {
+  unit: Unit,
+  layout: Layout,
+  height: Ticks,
+  thickness: Ticks,
+  bleed: Ticks,
+  safe_margin: Ticks,
+}
+
+// Returns none if the sheet is too narrow for its panels and their allowances.
+pub fn work_out(design: Design) -> Plan? {
+  claim if result is some(plan) {
+    plan.layout.fold == design.fold
+      and plan.layout.sheet == design.ticks(:width)
+      and plan.layout.allowance == design.ticks(:allowance)
+      and plan.height == design.ticks(:height)
+  }
+
+  // Nothing that can be entered makes a tucked panel as wide as the one around it.
+  claim if result is some(plan) { plan.layout.allowance > 0 }
+
+  step = if design.rounds_to_ruler { design.unit.ruler_mark } else { 1 }
+  Plan {
+    unit: design.unit,
+    layout: try divide(design.fold, design.ticks(:width), design.ticks(:allowance), step),
+    height: design.ticks(:height),
+    thickness: design.ticks(:thickness),
+    bleed: design.ticks(:bleed),
+    safe_margin: design.ticks(:safe_margin),
+  }
+}
+
+// A rectangle on a face, measured from the top left corner of the trimmed sheet.
+pub data Area { left: Int, top: Int, width: Int, height: Int }
+
+pub fn Plan.panel_area(self, span: Span) -> Area {
+  Area { left: span.left, top: 0, width: span.right - span.left, height: @height }
+}
+
+pub fn Plan.trim_area(self) -> Area {
+  Area { left: 0, top: 0, width: @layout.sheet, height: @height }
+}
+
+pub fn Plan.bleed_area(self) -> Area { @trim_area().inset(-@bleed) }
+
+// Where text is clear of the knife and the creases. It's none if the margins leave no room.
+pub fn Plan.safe_area(self, span: Span) -> Area? {
+  claim (result is none) == (min(span.right - span.left, @height) <= 2 * @safe_margin)
+  claim if result is some(area) {
+    area.left == span.left + @safe_margin
+      and area.left + area.width == span.right - @safe_margin
+      and area.top == @safe_margin
+      and area.top + area.height == @height - @safe_margin
+  }
+
+  safe = @panel_area(span).inset(@safe_margin)
+  if safe.width > 0 and safe.height > 0 { safe } else { none }
+}
+
+fn Area.inset(self, margin: Int) -> Area {
+  Area {
+    left: @left + margin,
+    top: @top + margin,
+    width: @width - 2 * margin,
+    height: @height - 2 * margin,
+  }
+}
