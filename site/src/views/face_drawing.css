@@ -1,0 +1,58 @@
+.faces {
+  display: grid;
+  grid-template-columns: repeat(auto-fit, minmax(min(25rem, 100%), 1fr));
+  gap: 1rem;
+}
+
+figure { margin: 0; break-inside: avoid }
+figcaption { color: var(--muted-foreground); margin: 0 6rem 0.3rem 0 }
+figcaption strong { color: var(--foreground); margin-right: 0.25rem }
+svg { display: block; width: 100% }
+
+/* The zoom buttons go beside the caption, where they can't cover a figure. */
+figure :global(.zoomable-buttons) { inset: auto 0 100% auto; scale: 0.85; transform-origin: 100% 100% }
+
+text { font-size: 15px; text-anchor: middle; fill: var(--foreground) }
+.width, .position { font-weight: 600 }
+.position { fill: var(--crease-text) }
+.edge { font-size: 14px; font-weight: 400; fill: var(--muted-foreground) }
+.letter { font: 700 34px var(--font-heading); fill: var(--ink) }
+.role { font-size: 14px; fill: var(--ink); dominant-baseline: middle }
+.dimension { fill: none; stroke: var(--muted-foreground) }
+
+rect.bleed { fill: var(--bleed) }
+rect.paper { fill: var(--panel-tint) }
+rect.safe { fill: #fffb; stroke: var(--safe); stroke-dasharray: 2 3 }
+rect.trim { fill: none; stroke: var(--ink); stroke-width: 1.25 }
+.crease { stroke: var(--crease); stroke-width: 1.75 }
+.crease.valley { stroke-dasharray: 8 5 }
+.crease.mountain { stroke-dasharray: 14 4 2 4 }
+
+.legend {
+  display: flex;
+  flex-wrap: wrap;
+  gap: 0.35rem 1.25rem;
+  padding: 0;
+  list-style: none;
+  font-size: 0.8125rem;
+  color: var(--muted-foreground);
+  print-color-adjust: exact;
+}
+
+.legend li { display: flex; align-items: center; gap: 0.4rem; margin: 0 }
+.key { width: 34px; height: 12px }
+.key.bleed { background: var(--bleed) }
+.key.safe { border: 1px dashed var(--safe); background: #fff }
+.key.trim { height: 1.5px; background: var(--foreground) }
+
+.key.valley {
+  height: 2px;
+  background: repeating-linear-gradient(90deg, var(--crease) 0 8px, #0000 0 13px);
+}
+
+.key.mountain {
+  height: 2px;
+  background: repeating-linear-gradient(
+    90deg, var(--crease) 0 12px, #0000 0 16px, var(--crease) 0 18px, #0000 0 22px
+  );
+}

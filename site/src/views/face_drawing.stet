@@ -1,0 +1,120 @@
+// Both faces of the flat sheet, as dimensioned drawings.
+import extra/zoomable { Zoomable }
+import ../rules/faces { Face, Span, creases, role, spans }
+import ../rules/fold { letter }
+import ../rules/plan { Area, Plan }
+
+const sheet_width = 540.0
+
+// The sheet is always drawn at the same width, so that its figures have room. A very tall or very
+// short one is squeezed or stretched to a height that can be read.
+data Scale { across: F64, down: F64 }
+
+fn scale_for(plan: Plan) -> Scale {
+  across = sheet_width / F64(plan.layout.sheet)
+  Scale { across, down: across.clamp(130.0 / F64(plan.height), 860.0 / F64(plan.height)) }
+}
+
+fn Scale.x(self, ticks: Int) -> F64 { F64(ticks) * @across }
+fn Scale.y(self, ticks: Int) -> F64 { F64(ticks) * @down }
+
+pub view Faces(plan: Plan) {
+  <div class="faces">
+    for face in Face.all { <FaceDrawing plan={plan} face={face}/> }
+  </div>
+  <ul class="legend">
+    <li><span class="key bleed"></span>"Bleed, {plan.unit.show(plan.bleed)}, trimmed off"</li>
+    <li><span class="key trim"></span>"Trimmed edge"</li>
+    <li><span class="key safe"></span>"Safe for text"</li>
+    <li><span class="key valley"></span>"Valley fold: closes toward you"</li>
+    <li><span class="key mountain"></span>"Mountain fold: bends away"</li>
+  </ul>
+}
+
+view FaceDrawing(plan: Plan, face: Face) {
+  scale = scale_for(plan)
+  height = scale.y(plan.height)
+  (pad_x, pad_y) = (scale.x(plan.bleed) + 30.0, scale.y(plan.bleed) + 40.0)
+
+  <figure class="face {face.name}">
+    <figcaption>
+      <strong>{face.label}</strong>
+      " the {face.side} of the sheet"
+      if scale.down != scale.across { ", with its height not to scale" }
+    </figcaption>
+    <Zoomable label="{face.label} face">
+      <svg
+        viewBox="{-pad_x} {-pad_y} {sheet_width + 2.0 * pad_x} {height + 2.0 * pad_y}"
+        role="img"
+        aria-label="The {face.name} face. Its figures are in the table of measurements."
+      >
+        <Rectangle class="bleed" area={plan.bleed_area()} scale={scale}/>
+        for span in spans(plan.layout, face) {
+          <Panel plan={plan} face={face} span={span} scale={scale}/>
+        }
+        <Rectangle class="trim" area={plan.trim_area()} scale={scale}/>
+        <Creases plan={plan} face={face} scale={scale}/>
+        <text class="edge" transform="translate({18.0 - pad_x} {height / 2.0}) rotate(-90)">
+          {plan.unit.show(plan.height)}
+        </text>
+      </svg>
+    </Zoomable>
+  </figure>
+}
+
+view Rectangle(area: Area, scale: Scale, ...rect) {
+  <rect
+    x={scale.x(area.left)}
+    y={scale.y(area.top)}
+    width={scale.x(area.width)}
+    height={scale.y(area.height)}
+    ...
+  />
+}
+
+// A panel, with its name in the middle and its width above it.
+view Panel(plan: Plan, face: Face, span: Span, scale: Scale) {
+  (left, right) = (scale.x(span.left), scale.x(span.right))
+  (middle_x, middle_y) = ((left + right) / 2.0, scale.y(plan.height) / 2.0)
+  above = -scale.y(plan.bleed) - 12.0
+  is_narrow = right - left < 105.0
+
+  <g class="panel panel-{span.panel}">
+    <Rectangle class="paper" area={plan.panel_area(span)} scale={scale}/>
+    if plan.safe_area(span) is some(safe) { <Rectangle class="safe" area={safe} scale={scale}/> }
+    <text class="letter" x={middle_x} y={middle_y - if is_narrow { 32.0 } else { 0.0 }}>
+      {letter(span.panel)}
+    </text>
+    <text
+      class="role"
+      transform="translate({middle_x} {middle_y + 22.0}) rotate({if is_narrow { -90 } else { 0 }})"
+    >
+      {role(plan.layout.fold, face, span.panel).label}
+    </text>
+    <path class="dimension" d="M{left} {above - 4.0} v8 m0 -4 H{right} m0 -4 v8"/>
+    <text class="width" x={middle_x} y={above - 8.0}>
+      {plan.unit.number(span.right - span.left)}
+    </text>
+  </g>
+}
+
+// The creases, each with its distance from the left edge below it.
+view Creases(plan: Plan, face: Face, scale: Scale) {
+  below = scale.y(plan.height + plan.bleed) + 10.0
+
+  <text class="edge position" x="0" y={below + 18.0}>"0"</text>
+  for crease in creases(plan.layout, face) {
+    x = scale.x(crease.at)
+    <line
+      class={if crease.is_valley { "crease valley" } else { "crease mountain" }}
+      x1={x}
+      x2={x}
+      y1={-scale.y(plan.bleed)}
+      y2={below}
+    />
+    <text class="position" x={x} y={below + 18.0}>{plan.unit.number(crease.at)}</text>
+  }
+  <text class="edge position" x={sheet_width} y={below + 18.0}>
+    {plan.unit.number(plan.layout.sheet)}
+  </text>
+}
