@@ -53,6 +53,10 @@ html, body { background: var(--desk); font-variant-numeric: tabular-nums }
 
 .results h2 { margin: 0; font: 700 1.35rem var(--font-heading) }
 
+.pair { display: grid; grid-template-columns: repeat(2, minmax(0, 1fr)); align-items: start; gap: 0.6rem }
+.input input { width: 100%; min-width: 0 }
+.field small { display: block; margin-top: 0.25rem; overflow-wrap: anywhere }
+
 @media (max-width: 56rem) {
   .masthead, .workbench { padding-inline: 0.75rem }
   .workbench { grid-template-columns: minmax(0, 1fr) }

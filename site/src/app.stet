@@ -1,5 +1,6 @@
 import ./state
 import ./views/face_drawing { Faces }
+import ./views/settings { Settings }
 
 view Page() {
   <header class="masthead">
@@ -9,13 +10,28 @@ view Page() {
     </hgroup>
   </header>
   <main class="workbench">
+    <Settings/>
     <div class="results">
       if state.planned is some(plan) {
         <section>
           <h2>"Both faces"</h2>
           <Faces plan={plan}/>
         </section>
+      } else {
+        <TooNarrow/>
       }
     </div>
   </main>
+}
+
+view TooNarrow() {
+  design = state.current
+
+  <section role="alert">
+    <h2>"These panels don’t fit"</h2>
+    <p>
+      "With an allowance of {design.unit.show(design.ticks(:allowance))}, nothing is left of the last panel. "
+      "Try fewer panels, a wider sheet or a smaller allowance."
+    </p>
+  </section>
 }

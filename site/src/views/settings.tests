@@ -1,0 +1,76 @@
+import test_tabs { BrowserTab, css, open_tab, role }
+
+with test_tabs
+
+pub fn enter(tab: BrowserTab, field: Str, text: Str) {
+  tab.type(field, text)
+  tab.press_in(field, "enter")
+}
+
+pub fn inside_widths(tab: BrowserTab) -> List<Text> { tab.texts(css(".inside .width")) }
+
+test "a US Letter sheet is measured in inches" {
+  tab = open_tab("/")
+  tab.type("Sheet size", "US Letter")
+  expect (tab.value("Width"), tab.value("Height")) == ("11", "8.5")
+  expect tab.texts(css(".outside .position")) == ["0", "3.625", "7.3125", "11"]
+  expect tab.texts(css(".inside .position")) == ["0", "3.6875", "7.375", "11"]
+  tab.click("Turn")
+  expect inside_widths(tab) == ["2.875", "2.875", "2.75"]
+}
+
+test "a style offers only the numbers of panels that it can have" {
+  tab = open_tab("/")
+  tab.click("Zigzag")
+  tab.click("6 panels")
+  expect inside_widths(tab) == ["49.5", "49.5", "49.5", "49.5", "49.5", "49.5"]
+  expect tab.count(css(".inside .valley")) == 3 and not tab.is_visible("Tuck allowance")
+  tab.click("Gate")
+  expect inside_widths(tab) == ["73.5", "75", "75", "73.5"]
+  expect tab.is_visible("Tuck allowance") and not tab.is_visible("6 panels")
+}
+
+test "the allowance follows the paper, until one is entered, and again once it's cleared" {
+  tab = open_tab("/")
+  enter(tab, "Thickness", "0.8")
+  expect tab.attribute("Tuck allowance", "placeholder") == "3.5 (auto)"
+  expect inside_widths(tab) == ["100.5", "100.5", "96"]
+  enter(tab, "Tuck allowance", "2")
+  expect inside_widths(tab) == ["100", "100", "97"]
+  tab.click("Round panels to 0.5 mm where possible")
+  expect inside_widths(tab) == ["99.67", "99.67", "97.66"]
+  enter(tab, "Tuck allowance", "")
+  tab.type("Paper stock", "Office, 80 gsm")
+  expect inside_widths(tab) == ["99.5", "99.5", "98"]
+}
+
+test "an entry that can't be used is explained, and changes nothing" {
+  tab = open_tab("/")
+  typed = each("wide", "2970", "-5")
+  enter(tab, "Width", typed)
+  expect tab.texts(css(".field small")) == ["Can’t use “{typed}”. Enter 50.8 to 1524 mm."]
+  expect tab.value("Width") == "297" and inside_widths(tab) == ["99.5", "99.5", "98"]
+  enter(tab, "Width", "")
+  expect tab.texts(css(".field small")) == ["Enter 50.8 to 1524 mm."]
+  tab.type("Sheet size", "A3")
+  expect tab.count(css(".field small")) == 0 and tab.value("Width") == "420"
+}
+
+test "switching units there and back loses nothing" {
+  tab = open_tab("/")
+  enter(tab, "Width", "300.01")
+  tab.click("in")
+  expect tab.value("Width") == "11.8114"
+  tab.click("mm")
+  expect tab.value("Width") == "300.01"
+}
+
+test "a sheet that's too narrow for its fold says so, in place of any figures" {
+  tab = open_tab("/")
+  tab.click("6 panels")
+  enter(tab, "Width", "100")
+  enter(tab, "Tuck allowance", "10")
+  expect tab.is_visible("These panels don’t fit") and inside_widths(tab).is_empty()
+  tab.click("3 panels")
+  expect inside_widths(tab) == ["37", "37", "26"]
+}
