@@ -4,6 +4,7 @@ import ../rules/fold { Style }
 import ../rules/length { Unit }
 import ../rules/paper { SheetSize, Stock }
 import ../state
+import ./folded_edge { StyleIcon }
 import ./length_field { LengthField }
 
 pub view Settings() {
@@ -27,6 +28,7 @@ view FoldSettings() {
           aria-pressed={style == fold.style}
           on.click={state.change(it => it.fold = style.with_panels(it.fold.panels))}
         >
+          <StyleIcon style={style}/>
           {style.label}
         </button>
       }

@@ -1,0 +1,112 @@
+// The sheet seen from its top edge, at any moment between flat and folded. Here x runs to the right
+// and y toward the reader, who sees the inside when it's flat and the cover when it's folded.
+import math { pi }
+import ../rules/fold { Fold }
+
+// By this much progress every crease is bent a little, so that the piece could stand on a table.
+pub const standing = 0.25
+
+pub data Point { x: F64, y: F64 }
+
+// One panel's edge. `from` is the end that's on the left when the inside is showing.
+pub data Strip { key panel: Int, from: Point, to: Point }
+
+fn Point.moved(self, heading: F64, distance: F64) -> Point {
+  Point { x: @x + heading.cos() * distance, y: @y + heading.sin() * distance }
+}
+
+// `progress` is 0 when flat and 1 when folded, and then the layers are `gap` apart. The panel that
+// stays still points along `heading`. The result is centered on the origin.
+pub fn trace_edge(
+  fold: Fold,
+  widths: [F64],
+  gap: F64,
+  progress: F64 = 1.0,
+  heading: F64 = 0.0,
+) -> List<Strip> {
+  bends = List.filled_by(fold.panels - 1, crease => bend(fold, crease, progress))
+  still_panel = if fold.layer(1) == fold.layers() - 1 { 2 } else { 1 }
+  var direction = heading - bends[..still_panel].sum()
+  var from = Point { x: 0.0, y: 0.0 }
+  var strips = List<Strip>()
+  for panel, width in widths {
+    to = from.moved(direction, width)
+    strips.push(Strip { panel, from, to })
+    angle = bends.get(panel) else break
+
+    // A crease is an arc that's wide enough to go around the layers inside it.
+    diameter = gap * F64((fold.layer(panel + 1) - fold.layer(panel)).abs())
+    from = to.moved(direction + angle / 2.0, diameter * (angle.abs() / 2.0).sin())
+    direction += angle
+  }
+
+  centered(strips)
+}
+
+// A crease's angle, which is positive for a valley.
+fn bend(fold: Fold, crease: Int, progress: F64) -> F64 {
+  slight = standing_angle(fold, crease)
+  (turn, turns) = closing_turn(fold, crease)
+  closing = (progress - standing) / (1.0 - standing) * F64(turns) - F64(turn)
+  angle = slight * min(progress / standing, 1.0) + (pi - slight) * closing.clamp(0.0, 1.0)
+  if fold.is_valley(crease) { angle } else { -angle }
+}
+
+fn standing_angle(fold: Fold, crease: Int) -> F64 {
+  // A long roll would curl into a tube if each crease bent as much as the other styles' do.
+  if fold.style == :roll { return 1.7 / F64(fold.panels - 1) }
+
+  // A closed gate's flaps would collide unless its middle stayed flat until they're shut.
+  if fold.style == :gate and fold.panels == 4 and crease == 1 { 0.0 } else { 1.0 }
+}
+
+// When a crease is closed, counting from 0, and how many such turns the fold takes.
+fn closing_turn(fold: Fold, crease: Int) -> (Int, Int) {
+  match fold.style {
+    :half | :zigzag => (0, 1)
+    :roll => (fold.panels - 2 - crease, fold.panels - 1)
+    :gate => if fold.panels == 3 { (0, 1) } else { (crease % 2, 2) }
+    :parallel => (1 - crease % 2, 2)
+    :wrapped => (if crease == 0 { 1 } else { 0 }, 2)
+  }
+}
+
+fn centered(strips: [Strip]) -> List<Strip> {
+  x = middle(strips.map(it => it.from.x) + strips.map(it => it.to.x))
+  y = middle(strips.map(it => it.from.y) + strips.map(it => it.to.y))
+  strips.map(it => Strip {
+    panel: it.panel,
+    from: Point { x: it.from.x - x, y: it.from.y - y },
+    to: Point { x: it.to.x - x, y: it.to.y - y },
+  })
+}
+
+fn middle(values: [F64]) -> F64 {
+  var least = values[0], most = values[0]
+  for value in values { (least, most) = (min(least, value), max(most, value)) }
+  (least + most) / 2.0
+}
+
+// The SVG path of one panel of a folded piece, with half of the crease at each end. The cover is
+// on top.
+pub fn folded_path(strips: [Strip], panel: Int) -> Text {
+  strip = strips[panel]
+  outward = if strip.to.x > strip.from.x { 1.0 } else { -1.0 }
+  start = if panel == 0 { strip.from } else { apex(strip.from, strips[panel - 1].to, -outward) }
+  end = if strips.get(panel + 1) is some(next) {
+    apex(strip.to, next.from, outward)
+  } else {
+    strip.to
+  }
+
+  y = strip.from.y
+  "M{pair(start.x, start.y)} Q{pair(start.x, y)} {pair(strip.from.x, y)}"
+    + " L{pair(strip.to.x, y)} Q{pair(end.x, y)} {pair(end.x, end.y)}"
+}
+
+// The outermost point of the closed crease that joins two ends.
+fn apex(one: Point, other: Point, outward: F64) -> Point {
+  Point { x: one.x + outward * (one.y - other.y).abs() / 2.0, y: (one.y + other.y) / 2.0 }
+}
+
+fn pair(x: F64, y: F64) -> Text { "{x.to_fixed(2)} {(-y).to_fixed(2)}" }

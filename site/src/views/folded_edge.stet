@@ -1,0 +1,31 @@
+import ../geometry/profile { folded_path, trace_edge }
+import ../rules/fold { Fold, Style }
+
+// A folded piece seen end on, centered on the origin, with its layers `gap` apart.
+pub view FoldedEdge(fold: Fold, widths: List<F64>, gap: F64, ...g) {
+  strips = trace_edge(fold, widths, gap)
+
+  <g fill="none" ...>
+    for strip in strips {
+      <path class="panel panel-{strip.panel}" d={folded_path(strips, strip.panel)}/>
+    }
+  </g>
+}
+
+// A style's emblem, with its tucks exaggerated.
+pub view StyleIcon(style: Style) {
+  fold = style.with_panels(if style == :gate { 3 } else { 4 })
+  tuck = if style == :gate { 23.0 } else { 4.0 }
+  widths = List.filled_by(fold.panels, panel => 40.0 - tuck * F64(fold.depth(panel)))
+
+  <svg viewBox="-32 -14 64 28" width="64" aria-hidden="true">
+    <FoldedEdge
+      fold={fold}
+      widths={widths}
+      gap={if fold.layers() == 2 { 10.0 } else { 5.5 }}
+      stroke="currentColor"
+      stroke-width="1.75"
+      stroke-linecap="round"
+    />
+  </svg>
+}
