@@ -4,6 +4,8 @@
 
 :root {
   --font-heading: "Iowan Old Style", Charter, Georgia, "Liberation Serif", serif;
+  --table: light-dark(#e6dac6, #1e1a17);
+  --table-lit: light-dark(#f7f1e6, #38302b);
   --desk: light-dark(#f5f0e8, #171412);
 
   /* Paper stays light in dark mode, so what's drawn on it keeps one color. */

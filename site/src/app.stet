@@ -1,5 +1,6 @@
 import ./state
 import ./views/face_drawing { Faces }
+import ./views/overview { Overview }
 import ./views/settings { Settings }
 
 view Page() {
@@ -13,6 +14,7 @@ view Page() {
     <Settings/>
     <div class="results">
       if state.planned is some(plan) {
+        <section><Overview plan={plan}/></section>
         <section>
           <h2>"Both faces"</h2>
           <Faces plan={plan}/>

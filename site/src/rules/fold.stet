@@ -14,7 +14,20 @@ pub table Style | label: Str        | fewest: PanelCount | most: PanelCount {
   wrapped       | "Wrapped zigzag"  | 5                  | 8
 }
 
+pub fn Style.description(self) -> Str {
+  match self {
+    :half => "One fold down the middle, like a greeting card."
+    :roll => "Each panel rolls into the next. With three, it’s the usual tri-fold or letter fold."
+    :zigzag => "Folded back and forth like an accordion, so nothing has to tuck in."
+    :gate => "Two flaps meet in the middle like doors. With four panels, it then folds in half."
+    :parallel => "Folded in half, and in half again, so two panels sit inside the other two."
+    :wrapped => "A zigzag that pulls out from between a front and a back cover."
+  }
+}
+
 pub data Fold { style: Style, panels: PanelCount } where style.fewest <= panels <= style.most
+
+pub fn Fold.title(self) -> Text { "{@style.label} fold, {@panels} panels" }
 
 // The fold in this style whose number of panels is nearest to the one that's wanted.
 pub fn Style.with_panels(self, wanted: Int) -> Fold {

@@ -1,0 +1,29 @@
+// The folding model, and the figures that are asked for first.
+import ../rules/plan { Plan }
+import ./preview { Preview }
+
+pub view Overview(plan: Plan) {
+  (unit, bleed) = (plan.unit, plan.bleed_area())
+
+  <div class="overview">
+    <Preview plan={plan}/>
+    <div class="facts">
+      <h2>{plan.layout.fold.title()}</h2>
+      <p class="muted">{plan.layout.fold.style.description()}</p>
+      <dl>
+        <dt>"Folded size"</dt>
+        <dd>{unit.show_size(plan.layout.widest(), plan.height)}</dd>
+        <dt>"Artwork, with bleed"</dt>
+        <dd>{unit.show_size(bleed.width, bleed.height)}</dd>
+        <dt>"Room for tucks"</dt>
+        <dd>
+          if plan.layout.fold.has_tucks() {
+            "at least {unit.show(plan.layout.allowance)}"
+          } else {
+            "not needed"
+          }
+        </dd>
+      </dl>
+    </div>
+  </div>
+}
