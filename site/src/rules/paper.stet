@@ -4,7 +4,7 @@ import ./length { Unit, inch }
 // The limits are wide enough for anything that a print shop folds, and still catch a slipped digit.
 pub type Side = Int where 2 * inch <= it <= 60 * inch
 pub type Thickness = Int where inch / 1000 <= it <= inch / 20
-pub type Grammage = Int where 30 <= it <= 600, "Enter a weight from 30 to 600 gsm."
+pub type Grammage = Int where 30 <= it <= 600
 
 pub table SheetSize | label: Str   | long: Side  | short: Side | unit: Unit {
   a5                | "A5"         | 210_000_000 | 148_000_000 | :millimeters

@@ -5,7 +5,7 @@ import ../rules/length { Unit }
 import ../rules/paper { SheetSize, Stock }
 import ../state
 import ./folded_edge { StyleIcon }
-import ./length_field { LengthField }
+import ./number_fields { GrammageField, LengthField }
 
 pub view Settings() {
   <section class="settings" aria-label="Your flyer">
@@ -93,18 +93,7 @@ view PaperSettings() {
     </select>
     <div class="pair">
       <LengthField measure={:thickness}/>
-      <label>
-        "Weight"
-        <span class="input">
-          <input
-            aria-label="Weight in gsm"
-            inputmode="numeric"
-            value={state.current.grammage}
-            on.change={state.change(it => it.grammage = value)}
-          />
-          <span class="muted">"gsm"</span>
-        </span>
-      </label>
+      <GrammageField/>
     </div>
   </fieldset>
 }

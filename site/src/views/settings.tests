@@ -1,4 +1,4 @@
-import test_tabs { BrowserTab, css, open_tab, role }
+import test_tabs { BrowserTab, css, open_tab }
 
 with test_tabs
 
@@ -54,6 +54,15 @@ test "an entry that can't be used is explained, and changes nothing" {
   expect tab.texts(css(".field small")) == ["Enter 50.8 to 1524 mm."]
   tab.type("Sheet size", "A3")
   expect tab.count(css(".field small")) == 0 and tab.value("Width") == "420"
+}
+
+test "a paper's weight is checked, and makes it a custom paper" {
+  tab = open_tab("/")
+  enter(tab, "Weight", "5")
+  expect tab.texts(css(".field small")) == ["Can’t use “5”. Enter a whole number from 30 to 600."]
+  expect (tab.value("Weight"), tab.value("Paper stock")) == ("150", "silk")
+  enter(tab, "Weight", "170")
+  expect tab.count(css(".field small")) == 0 and tab.value("Paper stock") == ""
 }
 
 test "switching units there and back loses nothing" {
