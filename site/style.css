@@ -55,6 +55,18 @@ html, body { background: var(--desk); font-variant-numeric: tabular-nums }
 
 .results h2 { margin: 0; font: 700 1.35rem var(--font-heading) }
 
+.swatch {
+  display: inline-grid;
+  place-items: center;
+  width: 1.6rem;
+  height: 1.6rem;
+  border: 1.5px solid var(--panel-color);
+  border-radius: 0.3rem;
+  background: var(--panel-tint);
+  color: var(--ink);
+  font: 700 0.95rem var(--font-heading);
+}
+
 .pair { display: grid; grid-template-columns: repeat(2, minmax(0, 1fr)); align-items: start; gap: 0.6rem }
 .input input { width: 100%; min-width: 0 }
 .field small { display: block; margin-top: 0.25rem; overflow-wrap: anywhere }

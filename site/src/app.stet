@@ -1,5 +1,6 @@
 import ./state
 import ./views/face_drawing { Faces }
+import ./views/measurements { Measurements }
 import ./views/overview { Overview }
 import ./views/settings { Settings }
 
@@ -18,6 +19,7 @@ view Page() {
         <section>
           <h2>"Both faces"</h2>
           <Faces plan={plan}/>
+          <Measurements plan={plan}/>
         </section>
       } else {
         <TooNarrow/>
