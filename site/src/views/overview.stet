@@ -1,4 +1,6 @@
 // The folding model, and the figures that are asked for first.
+import ../rules/advice { warnings }
+import ../state
 import ../rules/plan { Plan }
 import ./preview { Preview }
 
@@ -25,5 +27,8 @@ pub view Overview(plan: Plan) {
         </dd>
       </dl>
     </div>
+  </div>
+  <div class="advice" role="status">
+    for warning in warnings(state.current, plan) { <p class="alert warning">{warning}</p> }
   </div>
 }

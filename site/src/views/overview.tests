@@ -1,0 +1,27 @@
+import test_tabs { css, open_tab }
+import ./settings { enter }
+
+with test_tabs
+
+test "heavy card and a tight allowance get warnings, but only where they apply" {
+  tab = open_tab("/")
+  expect tab.count(css(".advice p")) == 0
+  tab.type("Paper stock", "Uncoated card, 350 gsm")
+  enter(tab, "Tuck allowance", "2")
+  scoring = "Paper this heavy can crack at a fold, so ask for it to be scored first."
+  expect tab.texts(css(".advice p"))
+    == ["This paper may buckle with an allowance under 2.5 mm.", scoring]
+  tab.click("Zigzag")
+  expect tab.texts(css(".advice p")) == [scoring]
+}
+
+test "panels too narrow to fold or to write on get warnings" {
+  tab = open_tab("/")
+  enter(tab, "Width", "114")
+  enter(tab, "Safe margin", "19")
+  expect tab.texts(css(".advice p")) == [
+    "The safe margin leaves no room for text on C.",
+    "Many folding machines can’t make a panel under 38.1 mm wide.",
+  ]
+  expect tab.count(css(".inside rect.safe")) == 2 and tab.is_visible("No room")
+}
