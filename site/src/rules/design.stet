@@ -1,10 +1,13 @@
 // Everything that a person enters.
+import ./envelope { Envelope }
 import ./fold { Fold }
 import ./length { Nanometers, Ticks, Unit, inch, millimeter }
 import ./paper { Grammage, SheetSize, Side, Stock, Thickness }
 
 pub type Margin = Int where 0 <= it <= inch
 pub type Leeway = Int where inch / 100 <= it <= inch / 2
+pub type Copies = Int where 1 <= it <= 20
+pub type EnvelopeChoice = smallest | standard(Envelope) | custom
 
 // A length that's none has been left blank, and follows the paper and the unit.
 pub data Design {
@@ -18,16 +21,25 @@ pub data Design {
   allowance: Leeway? = none,
   bleed: Margin? = none,
   safe_margin: Margin? = none,
+  envelope: EnvelopeChoice = :smallest,
+  // These two are the size of a custom envelope.
+  envelope_width: Side = Envelope.dl.long,
+  envelope_height: Side = Envelope.dl.short,
+  clearance: Leeway? = none,
+  copies: Copies = 1,
 }
 
 // The lengths that can be typed, and the limits to tell someone who goes outside them.
-pub table Measure | label: Str       | least: Nanometers | most: Nanometers {
-  width           | "Width"          | 2 * inch          | 60 * inch
-  height          | "Height"         | 2 * inch          | 60 * inch
-  thickness       | "Thickness"      | inch / 1000       | inch / 20
-  allowance       | "Tuck allowance" | inch / 100        | inch / 2
-  bleed           | "Bleed"          | 0                 | inch
-  safe_margin     | "Safe margin"    | 0                 | inch
+pub table Measure | label: Str        | least: Nanometers | most: Nanometers {
+  width           | "Width"           | 2 * inch          | 60 * inch
+  height          | "Height"          | 2 * inch          | 60 * inch
+  thickness       | "Thickness"       | inch / 1000       | inch / 20
+  allowance       | "Tuck allowance"  | inch / 100        | inch / 2
+  bleed           | "Bleed"           | 0                 | inch
+  safe_margin     | "Safe margin"     | 0                 | inch
+  envelope_width  | "Envelope width"  | 2 * inch          | 60 * inch
+  envelope_height | "Envelope height" | 2 * inch          | 60 * inch
+  clearance       | "Clearance"       | inch / 100        | inch / 2
 }
 
 // The limits are rounded inward, so that both can be typed as they're shown.
@@ -43,6 +55,9 @@ pub fn Design.entered(self, measure: Measure) -> Nanometers? {
     :allowance => try @allowance
     :bleed => try @bleed
     :safe_margin => try @safe_margin
+    :envelope_width => @envelope_width
+    :envelope_height => @envelope_height
+    :clearance => try @clearance
   }
 }
 
@@ -50,9 +65,9 @@ pub fn Design.entered(self, measure: Measure) -> Nanometers? {
 pub fn Design.usual(self, measure: Measure) -> Nanometers? {
   is_metric = @unit == :millimeters
   match measure {
-    :width | :height | :thickness => none
+    :width | :height | :thickness | :envelope_width | :envelope_height => none
     :allowance => @suggested_allowance()
-    :bleed => if is_metric { 3 * millimeter } else { inch / 8 }
+    :bleed | :clearance => if is_metric { 3 * millimeter } else { inch / 8 }
     :safe_margin => if is_metric { 5 * millimeter } else { inch / 4 }
   }
 }
@@ -88,15 +103,19 @@ pub fn Design.enter(edit self, measure: Measure, length: Nanometers?) {
     :allowance => @allowance = Leeway.of(given) else fail OutOfRange {}
     :bleed => @bleed = Margin.of(given) else fail OutOfRange {}
     :safe_margin => @safe_margin = Margin.of(given) else fail OutOfRange {}
+    :envelope_width => @envelope_width = Side.of(given) else fail OutOfRange {}
+    :envelope_height => @envelope_height = Side.of(given) else fail OutOfRange {}
+    :clearance => @clearance = Leeway.of(given) else fail OutOfRange {}
   }
 }
 
 fn Design.clear(edit self, measure: Measure) {
   match measure {
-    :width | :height | :thickness => fail OutOfRange {}
+    :width | :height | :thickness | :envelope_width | :envelope_height => fail OutOfRange {}
     :allowance => @allowance = none
     :bleed => @bleed = none
     :safe_margin => @safe_margin = none
+    :clearance => @clearance = none
   }
 }
 

@@ -1,20 +1,21 @@
 // Standard envelopes, and whether a folded piece goes into one.
-import ./length { Nanometers, Unit }
+import ./length { Unit }
+import ./paper { Side }
 
 // `unit` is what the size is defined in, which also says where in the world it's sold.
-pub table Envelope | label: Str  | long: Nanometers | short: Nanometers | unit: Unit {
-  c7               | "C7"        | 114_000_000      | 81_000_000        | :millimeters
-  c6               | "C6"        | 162_000_000      | 114_000_000       | :millimeters
-  square           | "Square"    | 155_000_000      | 155_000_000       | :millimeters
-  dl               | "DL"        | 220_000_000      | 110_000_000       | :millimeters
-  c65              | "C6/5"      | 229_000_000      | 114_000_000       | :millimeters
-  c5               | "C5"        | 229_000_000      | 162_000_000       | :millimeters
-  c4               | "C4"        | 324_000_000      | 229_000_000       | :millimeters
-  us_a2            | "US A2"     | 146_050_000      | 111_125_000       | :inches
-  us_a7            | "US A7"     | 184_150_000      | 133_350_000       | :inches
-  us_10            | "US #10"    | 241_300_000      | 104_775_000       | :inches
-  us_6_by_9        | "US 6 × 9"  | 228_600_000      | 152_400_000       | :inches
-  us_9_by_12       | "US 9 × 12" | 304_800_000      | 228_600_000       | :inches
+pub table Envelope | label: Str  | long: Side  | short: Side | unit: Unit {
+  c7               | "C7"        | 114_000_000 | 81_000_000  | :millimeters
+  c6               | "C6"        | 162_000_000 | 114_000_000 | :millimeters
+  square           | "Square"    | 155_000_000 | 155_000_000 | :millimeters
+  dl               | "DL"        | 220_000_000 | 110_000_000 | :millimeters
+  c65              | "C6/5"      | 229_000_000 | 114_000_000 | :millimeters
+  c5               | "C5"        | 229_000_000 | 162_000_000 | :millimeters
+  c4               | "C4"        | 324_000_000 | 229_000_000 | :millimeters
+  us_a2            | "US A2"     | 146_050_000 | 111_125_000 | :inches
+  us_a7            | "US A7"     | 184_150_000 | 133_350_000 | :inches
+  us_10            | "US #10"    | 241_300_000 | 104_775_000 | :inches
+  us_6_by_9        | "US 6 × 9"  | 228_600_000 | 152_400_000 | :inches
+  us_9_by_12       | "US 9 × 12" | 304_800_000 | 228_600_000 | :inches
 }
 
 // What goes in the envelope, in ticks. Its creases run along its height.

@@ -1,0 +1,102 @@
+// The folded flyers in their envelope, and what the whole thing weighs.
+import ./design { Copies, Design }
+import ./envelope { Envelope, Fit, Piece, try_fit }
+import ./length { Ticks, Unit }
+import ./paper { Side }
+import ./plan { Plan }
+
+// An envelope is taken to be of 90 gsm paper, and 2.3 times its own size with its flap and seams.
+const envelope_grammage = 207
+
+// Weights are in tenths of a gram, and each is rounded up.
+pub data Mailing {
+  unit: Unit,
+  // This is none for a custom size.
+  envelope: Envelope?,
+  long: Side,
+  short: Side,
+  copies: Copies,
+  piece: Piece,
+  clearance: Ticks,
+  fit: Fit,
+  flyers_weight: Int,
+  envelope_weight: Int,
+}
+
+pub fn pack(design: Design, plan: Plan) -> Mailing {
+  // The harm to rule out: buying envelopes that passed, and finding that some panel won't go in.
+  spec needed =
+    plan.thickness * plan.layout.fold.layers() * design.copies + design.ticks(:clearance)
+  claim if result.fit.passes() {
+    plan.height + needed <= result.fit.along.room
+      and every width in plan.layout.widths { width + needed <= result.fit.across.room }
+  }
+
+  claim result.clearance > 0 and result.clearance == design.ticks(:clearance)
+  claim result.fit.long_side() == plan.unit.ticks(result.long)
+  claim result.fit.short_side() == plan.unit.ticks(result.short)
+
+  (unit, clearance) = (plan.unit, design.ticks(:clearance))
+  piece = Piece {
+    width: plan.layout.widest(),
+    height: plan.height,
+    thickness: plan.thickness * plan.layout.fold.layers() * design.copies,
+  }
+
+  chosen: Envelope? = match design.envelope {
+    :smallest => smallest_for(piece, unit, clearance)
+    :standard(size) => size
+    :custom => none
+  }
+
+  long = chosen?.long else max(design.envelope_width, design.envelope_height)
+  short = chosen?.short else min(design.envelope_width, design.envelope_height)
+  Mailing {
+    unit,
+    envelope: chosen,
+    long,
+    short,
+    copies: design.copies,
+    piece,
+    clearance,
+    fit: try_fit(piece, unit.ticks(long), unit.ticks(short), clearance),
+    flyers_weight: weigh(design.width, design.height, design.grammage * design.copies),
+    envelope_weight: weigh(long, short, envelope_grammage),
+  }
+}
+
+fn weigh(width: Side, height: Side, grammage: Int) -> Int {
+  square_microns = width.ceil_div(1000) * height.ceil_div(1000)
+  (square_microns * grammage).ceil_div(100_000_000_000)
+}
+
+// The envelopes that are sold where this unit is used, from the smallest to the largest.
+pub fn envelopes_in(unit: Unit) -> List<Envelope> {
+  Envelope.all.filter(it => it.unit == unit).sorted_by(it => it.long * it.short)
+}
+
+pub fn fit_in(size: Envelope, piece: Piece, unit: Unit, clearance: Ticks) -> Fit {
+  try_fit(piece, unit.ticks(size.long), unit.ticks(size.short), clearance)
+}
+
+// If none passes, it's the largest, so that the page can show how far off that is.
+fn smallest_for(piece: Piece, unit: Unit, clearance: Ticks) -> Envelope {
+  sizes = envelopes_in(unit)
+  sizes.first_where(size => fit_in(size, piece, unit, clearance).passes())
+    else sizes[sizes.size - 1]
+}
+
+pub fn Mailing.envelope_name(self) -> Str { @envelope?.label else "Custom" }
+pub fn Mailing.weight(self) -> Int { @flyers_weight + @envelope_weight }
+
+pub fn grams(weight: Int) -> Text { "{weight / 10}.{weight % 10} g" }
+
+// Ounces are rounded up too, so that a letter that's over a limit never looks as if it's on it.
+pub fn ounces(weight: Int) -> Text {
+  hundredths = (weight * 10_000_000).ceil_div(28_349_523)
+  "{hundredths / 100}.{(hundredths % 100).zero_pad(2)} oz"
+}
+
+pub fn Mailing.weight_text(self) -> Text {
+  if @unit == :inches { "{ounces(@weight())} ({grams(@weight())})" } else { grams(@weight()) }
+}
