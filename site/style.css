@@ -35,7 +35,7 @@ html, body { background: var(--desk); font-variant-numeric: tabular-nums }
 
 .workbench {
   display: grid;
-  grid-template-columns: 21rem minmax(0, 1fr);
+  grid-template-columns: 22.5rem minmax(0, 1fr);
   align-items: start;
   gap: 1.25rem;
   padding-top: 0;
@@ -51,9 +51,20 @@ html, body { background: var(--desk); font-variant-numeric: tabular-nums }
   border: 1px solid var(--border);
   border-radius: 0.75rem;
   background: var(--card);
+  --background: var(--card);
 }
 
+/* The form stays beside whichever result is being read. */
+@media screen and (min-width: 56.01rem) {
+  .settings { position: sticky; top: 0.75rem; max-height: calc(100dvh - 1.5rem); overflow-y: auto }
+}
+
+.results p { margin: 0 }
 .results h2 { margin: 0; font: 700 1.35rem var(--font-heading) }
+
+figure { margin: 0; break-inside: avoid }
+figcaption { color: var(--muted-foreground) }
+figcaption strong { margin-right: 0.25rem; color: var(--foreground) }
 
 .swatch {
   display: inline-grid;

@@ -1,4 +1,6 @@
+import ./rules/mailing { pack }
 import ./state
+import ./views/envelope_card { EnvelopeCard }
 import ./views/face_drawing { Faces }
 import ./views/measurements { Measurements }
 import ./views/overview { Overview }
@@ -15,12 +17,14 @@ view Page() {
     <Settings/>
     <div class="results">
       if state.planned is some(plan) {
-        <section><Overview plan={plan}/></section>
+        mailing = pack(state.current, plan)
+        <section><Overview plan={plan} mailing={mailing}/></section>
         <section>
           <h2>"Both faces"</h2>
           <Faces plan={plan}/>
           <Measurements plan={plan}/>
         </section>
+        <section><EnvelopeCard plan={plan} mailing={mailing}/></section>
       } else {
         <TooNarrow/>
       }

@@ -81,27 +81,38 @@ fn centered(strips: [Strip]) -> List<Strip> {
   })
 }
 
-fn middle(values: [F64]) -> F64 {
+fn bounds(values: [F64]) -> (F64, F64) {
   var least = values[0], most = values[0]
   for value in values { (least, most) = (min(least, value), max(most, value)) }
+  (least, most)
+}
+
+fn middle(values: [F64]) -> F64 {
+  (least, most) = bounds(values)
   (least + most) / 2.0
 }
 
 // The SVG path of one panel of a folded piece, with half of the crease at each end. The cover is
 // on top.
 pub fn folded_path(strips: [Strip], panel: Int) -> Text {
-  strip = strips[panel]
-  outward = if strip.to.x > strip.from.x { 1.0 } else { -1.0 }
-  start = if panel == 0 { strip.from } else { apex(strip.from, strips[panel - 1].to, -outward) }
-  end = if strips.get(panel + 1) is some(next) {
-    apex(strip.to, next.from, outward)
-  } else {
-    strip.to
-  }
+  (from, to) = (strips[panel].from, strips[panel].to)
+  (start, end) = folded_ends(strips, panel)
+  lead_in = "M{pair(start.x, start.y)} Q{pair(start.x, from.y)} {pair(from.x, from.y)}"
+  "{lead_in} L{pair(to.x, to.y)} Q{pair(end.x, to.y)} {pair(end.x, end.y)}"
+}
 
-  y = strip.from.y
-  "M{pair(start.x, start.y)} Q{pair(start.x, y)} {pair(strip.from.x, y)}"
-    + " L{pair(strip.to.x, y)} Q{pair(end.x, y)} {pair(end.x, end.y)}"
+// How far left and right a folded piece reaches, with its creases.
+pub fn folded_extent(strips: [Strip]) -> (F64, F64) {
+  ends = strips.map(strip => folded_ends(strips, strip.panel))
+  bounds(ends.map(it => it.0.x) + ends.map(it => it.1.x))
+}
+
+fn folded_ends(strips: [Strip], panel: Int) -> (Point, Point) {
+  (from, to) = (strips[panel].from, strips[panel].to)
+  outward = if to.x > from.x { 1.0 } else { -1.0 }
+  start = if panel == 0 { from } else { apex(from, strips[panel - 1].to, -outward) }
+  end = if strips.get(panel + 1) is some(next) { apex(to, next.from, outward) } else { to }
+  (start, end)
 }
 
 // The outermost point of the closed crease that joins two ends.

@@ -4,9 +4,7 @@
   gap: 1rem;
 }
 
-figure { margin: 0; break-inside: avoid }
-figcaption { color: var(--muted-foreground); margin: 0 6rem 0.3rem 0 }
-figcaption strong { color: var(--foreground); margin-right: 0.25rem }
+figcaption { margin: 0 6rem 0.3rem 0 }
 svg { display: block; width: 100% }
 
 /* The zoom buttons go beside the caption, where they can't cover a figure. */

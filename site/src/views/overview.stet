@@ -2,9 +2,11 @@
 import ../rules/advice { warnings }
 import ../state
 import ../rules/plan { Plan }
+import ../rules/mailing { Mailing }
+import ./envelope_card { Verdict }
 import ./preview { Preview }
 
-pub view Overview(plan: Plan) {
+pub view Overview(plan: Plan, mailing: Mailing) {
   (unit, bleed) = (plan.unit, plan.bleed_area())
 
   <div class="overview">
@@ -25,6 +27,10 @@ pub view Overview(plan: Plan) {
             "not needed"
           }
         </dd>
+        <dt>"Envelope"</dt>
+        <dd><Verdict mailing={mailing}/></dd>
+        <dt>"Weight to post"</dt>
+        <dd>"about {mailing.weight_text()}"</dd>
       </dl>
     </div>
   </div>

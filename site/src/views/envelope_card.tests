@@ -1,0 +1,43 @@
+import test_tabs { css, open_tab }
+import ./settings { enter }
+
+with test_tabs
+
+test "the smallest envelope follows the fold, and a chosen one stays" {
+  tab = open_tab("/")
+  expect tab.texts(css(".verdict")) == ["DL fits"]
+  expect tab.texts(css(".gaps p"))
+    == ["Across the panels: 10.11 mm to spare.", "Along the folds: 9.61 mm to spare."]
+  tab.click("Half")
+  expect tab.texts(css(".verdict")) == ["C5 fits"]
+  expect tab.count(css("option", text: "C4, 324 × 229 mm: fits")) == 1
+  tab.type("Envelope size", "DL, 220 × 110 mm: too small")
+  expect tab.texts(css(".verdict")) == ["DL doesn’t fit"]
+  expect tab.texts(css(".gaps .danger")) == ["Across the panels: it needs 41.76 mm more room."]
+}
+
+test "an envelope that's larger than the flyer still fails without its clearance" {
+  tab = open_tab("/")
+  tab.type("Envelope size", "My own size")
+  enter(tab, "Envelope width", "105")
+  enter(tab, "Envelope height", "212")
+  expect tab.texts(css(".verdict")) == ["Custom doesn’t fit"]
+  expect tab.texts(css(".gaps .danger")) == ["Along the folds: it needs 1.39 mm more room."]
+  enter(tab, "Clearance", "1.61")
+  expect tab.texts(css(".verdict")) == ["Custom fits"]
+  tab.type("Flyers in each", "3")
+  expect tab.texts(css(".verdict")) == ["Custom doesn’t fit"]
+  expect tab.texts(css(".end-view text"))
+    == ["and 2 more", "Envelope, 105 mm", "Contents, 99.5 mm wide and 1.17 mm thick"]
+}
+
+test "both drawings show the flyer and its envelope to the same scale" {
+  tab = open_tab("/")
+  sleeve = tab.bounding_box(css(".end-view .envelope"))
+  folded = tab.bounding_box(css(".end-view .folded"))
+  expect (folded.width / sleeve.width * 110.0 - 99.5).abs() < 1.0
+  envelope = tab.bounding_box(css(".flat-view .envelope"))
+  piece = tab.bounding_box(css(".flat-view .piece"))
+  expect (piece.width / envelope.width * 220.0 - 210.0).abs() < 1.0
+  expect (piece.height / envelope.height * 110.0 - 99.5).abs() < 1.0
+}

@@ -1,0 +1,111 @@
+// The folded piece in its envelope, from the end and from the back.
+import ../geometry/profile { folded_extent, trace_edge }
+import ../rules/mailing { Mailing }
+import ../rules/plan { Plan }
+import ./folded_edge { FoldedEdge }
+
+// Widths are to scale, but the layers are spread apart so that they can be followed.
+pub view EndView(plan: Plan, mailing: Mailing) {
+  (across, unit) = (mailing.fit.across, plan.unit)
+  scale = 520.0 / F64(max(across.room, mailing.piece.width))
+  (room, width) = (F64(across.room) * scale, F64(mailing.piece.width) * scale)
+  shoulder = min(width / 2.0, room / 2.0 - 6.0)
+  has_more = mailing.copies > 1
+
+  <figure class="end-view">
+    <figcaption><strong>"End view"</strong>" with the layers spread apart"</figcaption>
+    <svg
+      viewBox="-275 -110 550 220"
+      role="img"
+      aria-label="The folded flyer in its envelope, end on"
+    >
+      <path
+        class="envelope"
+        class.tight={not across.is_clear}
+        d={sleeve_path(room / 2.0, shoulder)}
+      />
+      <Folded
+        plan={plan}
+        width={width}
+        height={if has_more { 52.0 } else { 64.0 }}
+        y={if has_more { -15.0 } else { 0.0 }}
+      />
+      if has_more {
+        <rect class="others" x={-width / 2.0} y="22" width={width} height="22" rx="6"/>
+        <text class="on-paper" y="38">"and {mailing.copies - 1} more"</text>
+      }
+      <Dimension length={room} y={-74.0} label="Envelope, {unit.show(across.room)}"/>
+      <Dimension
+        length={width}
+        y={74.0}
+        label="Contents, {unit.show(mailing.piece.width)} wide and {unit.show(mailing.piece.thickness)} thick"
+      />
+    </svg>
+  </figure>
+}
+
+// A sleeve that's level as far as its shoulders, and pinched at its edges.
+fn sleeve_path(edge: F64, shoulder: F64) -> Text {
+  bend = (edge * 2.0 + shoulder) / 3.0
+  top = "M{-edge} 0 Q{-bend} -58 {-shoulder} -58 H{shoulder} Q{bend} -58 {edge} 0"
+  "{top} Q{bend} 58 {shoulder} 58 H{-shoulder} Q{-bend} 58 {-edge} 0 Z"
+}
+
+view Folded(plan: Plan, width: F64, height: F64, y: F64) {
+  fold = plan.layout.fold
+  widths = plan.layout.widths.map(ticks => F64(ticks) * width / F64(plan.layout.widest()))
+  gap = min(height / F64(fold.layers() - 1), 26.0)
+
+  // Spreading the layers makes the creases bulge, so the drawing is squeezed back to its width.
+  (left, right) = folded_extent(trace_edge(fold, widths, gap))
+
+  <FoldedEdge
+    class="folded"
+    fold={fold}
+    widths={widths}
+    gap={gap}
+    transform="scale({width / (right - left)} 1) translate({-(left + right) / 2.0} {y})"
+  />
+}
+
+view Dimension(length: F64, y: F64, label: Str) {
+  <path class="dimension" d="M{-length / 2.0} {y - 5.0} v10 m0 -5 h{length} m0 -5 v10"/>
+  <text y={if y < 0.0 { y - 10.0 } else { y + 21.0 }}>
+    {label}
+  </text>
+}
+
+pub view FlatView(mailing: Mailing) {
+  (fit, piece) = (mailing.fit, mailing.piece)
+
+  // The envelope lies with its long side level, and the piece is turned to match.
+  (long, short) = (fit.long_side(), fit.short_side())
+  (level, upright) = if fit.across.room == long {
+    (piece.width, piece.height)
+  } else {
+    (piece.height, piece.width)
+  }
+
+  scale = min(320.0 / F64(max(long, level)), 176.0 / F64(max(short, upright)))
+  (width, height) = (F64(long) * scale, F64(short) * scale)
+
+  <figure class="flat-view">
+    <figcaption><strong>"Flat view"</strong>" to scale"</figcaption>
+    <svg viewBox="-170 -120 340 220" role="img" aria-label="The folded flyer lying on its envelope">
+      <Centered class="envelope" class.tight={not fit.passes()} width={width} height={height}/>
+      <Centered
+        class="piece panel panel-0"
+        width={F64(level) * scale}
+        height={F64(upright) * scale}
+      />
+      <path class="flap" d="M{-width / 2.0} {-height / 2.0} L0 0 L{width / 2.0} {-height / 2.0}"/>
+      <text y={-F64(max(short, upright)) * scale / 2.0 - 10.0}>
+        {mailing.unit.show_size(long, short)}
+      </text>
+    </svg>
+  </figure>
+}
+
+view Centered(width: F64, height: F64, ...rect) {
+  <rect x={-width / 2.0} y={-height / 2.0} width={width} height={height} .../>
+}
