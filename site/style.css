@@ -30,7 +30,15 @@
 html, body { background: var(--desk); font-variant-numeric: tabular-nums }
 
 .masthead, .workbench { max-width: 94rem; margin: 0 auto; padding: 1.25rem 1.5rem }
-.masthead { display: flex; flex-wrap: wrap; align-items: center; justify-content: space-between; gap: 0.75rem }
+
+.masthead, .card-heading {
+  display: flex;
+  flex-wrap: wrap;
+  align-items: center;
+  justify-content: space-between;
+  gap: 0.75rem;
+}
+
 .masthead h1 { font-size: 1.75rem }
 
 .workbench {

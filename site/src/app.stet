@@ -4,6 +4,7 @@ import ./views/envelope_card { EnvelopeCard }
 import ./views/face_drawing { Faces }
 import ./views/measurements { Measurements }
 import ./views/overview { Overview }
+import ./views/postage_card { PostageCard }
 import ./views/settings { Settings }
 
 view Page() {
@@ -25,6 +26,7 @@ view Page() {
           <Measurements plan={plan}/>
         </section>
         <section><EnvelopeCard plan={plan} mailing={mailing}/></section>
+        <section><PostageCard mailing={mailing}/></section>
       } else {
         <TooNarrow/>
       }

@@ -3,6 +3,7 @@ import ./envelope { Envelope }
 import ./fold { Fold }
 import ./length { Nanometers, Ticks, Unit, inch, millimeter }
 import ./paper { Grammage, SheetSize, Side, Stock, Thickness }
+import ./postage { Carrier }
 
 pub type Margin = Int where 0 <= it <= inch
 pub type Leeway = Int where inch / 100 <= it <= inch / 2
@@ -27,6 +28,7 @@ pub data Design {
   envelope_height: Side = Envelope.dl.short,
   clearance: Leeway? = none,
   copies: Copies = 1,
+  carrier: Carrier = :royal_mail,
 }
 
 // The lengths that can be typed, and the limits to tell someone who goes outside them.

@@ -4,9 +4,13 @@ import ./envelope { Envelope, Fit, Piece, try_fit }
 import ./length { Ticks, Unit }
 import ./paper { Side }
 import ./plan { Plan }
+import ./postage { Item }
 
 // An envelope is taken to be of 90 gsm paper, and 2.3 times its own size with its flap and seams.
 const envelope_grammage = 207
+
+// That paper is four layers deep where the seams cross.
+const envelope_thickness = 450_000
 
 // Weights are in tenths of a gram, and each is rounded up.
 pub data Mailing {
@@ -88,6 +92,11 @@ fn smallest_for(piece: Piece, unit: Unit, clearance: Ticks) -> Envelope {
 
 pub fn Mailing.envelope_name(self) -> Str { @envelope?.label else "Custom" }
 pub fn Mailing.weight(self) -> Int { @flyers_weight + @envelope_weight }
+
+pub fn Mailing.as_posted(self) -> Item {
+  thickness = @piece.thickness * @unit.tick + envelope_thickness
+  Item { long: @long, short: @short, thickness, weight: @weight() }
+}
 
 pub fn grams(weight: Int) -> Text { "{weight / 10}.{weight % 10} g" }
 

@@ -1,0 +1,31 @@
+import test_tabs { css, open_tab }
+
+with test_tabs
+
+test "the weight and the band follow the number of flyers and the carrier" {
+  tab = open_tab("/")
+  expect tab.texts(css(".weights dd")) == ["9.4 g", "5.1 g", "14.5 g"]
+  expect tab.texts(css(".band p")) == ["Royal Mail: Letter, up to 100 g"]
+  tab.type("Flyers in each", "10")
+  expect tab.texts(css(".weights dd")) == ["93.6 g", "5.1 g", "98.7 g"]
+  expect tab.is_visible("It’s close to the weight limit, so a real one may be over.")
+  tab.click("Deutsche Post")
+  expect tab.texts(css(".band p")) == ["Deutsche Post: Großbrief, up to 500 g"]
+}
+
+test "a light letter can be too thick for its band" {
+  tab = open_tab("/")
+  tab.click("6 panels")
+  tab.type("Flyers in each", "6")
+  expect tab.texts(css(".band p")) == ["Royal Mail: Large Letter, up to 100 g"]
+}
+
+test "a square envelope costs extra, and one that's too small gets no band" {
+  tab = open_tab("/")
+  tab.click("USPS")
+  tab.type("Envelope size", "Square, 155 × 155 mm: too small")
+  expect tab.texts(css(".band p")) == ["Choose an envelope that fits to see its postage band."]
+  tab.type("Sheet size", "A5")
+  expect tab.texts(css(".band p"))
+    == ["USPS: Letter, up to 1 oz", "USPS charges extra for a letter of this shape."]
+}
