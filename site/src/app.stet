@@ -1,3 +1,5 @@
+import widgets/toasts
+
 import ./rules/mailing { pack }
 import ./state
 import ./views/envelope_card { EnvelopeCard }
@@ -6,6 +8,7 @@ import ./views/measurements { Measurements }
 import ./views/overview { Overview }
 import ./views/postage_card { PostageCard }
 import ./views/settings { Settings }
+import ./views/toolbar { Toolbar }
 
 view Page() {
   <header class="masthead">
@@ -13,6 +16,7 @@ view Page() {
       <h1>"Folded Flyer Measurements"</h1>
       <p>"Panels that tuck in, folds that line up, and an envelope that fits."</p>
     </hgroup>
+    <Toolbar/>
   </header>
   <main class="workbench">
     <Settings/>
@@ -32,6 +36,7 @@ view Page() {
       }
     </div>
   </main>
+  <toasts.ToastList/>
 }
 
 view TooNarrow() {

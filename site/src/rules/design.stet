@@ -1,4 +1,6 @@
 // Everything that a person enters.
+import json { Json }
+
 import ./envelope { Envelope }
 import ./fold { Fold }
 import ./length { Nanometers, Ticks, Unit, inch, millimeter }
@@ -30,6 +32,9 @@ pub data Design {
   copies: Copies = 1,
   carrier: Carrier = :royal_mail,
 }
+
+pub EnvelopeChoice is Json
+pub Design is Json
 
 // The lengths that can be typed, and the limits to tell someone who goes outside them.
 pub table Measure | label: Str        | least: Nanometers | most: Nanometers {

@@ -1,4 +1,6 @@
 // Standard envelopes, and whether a folded piece goes into one.
+import json { Json }
+
 import ./length { Unit }
 import ./paper { Side }
 
@@ -17,6 +19,8 @@ pub table Envelope | label: Str  | long: Side  | short: Side | unit: Unit {
   us_6_by_9        | "US 6 × 9"  | 228_600_000 | 152_400_000 | :inches
   us_9_by_12       | "US 9 × 12" | 304_800_000 | 228_600_000 | :inches
 }
+
+pub Envelope is Json
 
 // What goes in the envelope, in ticks. Its creases run along its height.
 pub data Piece { width: Int, height: Int, thickness: Int }

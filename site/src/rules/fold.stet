@@ -2,8 +2,10 @@
 //
 // Panels are numbered from 0, left to right on the inside of the open sheet. Crease 0 is between
 // panels 0 and 1, and so on.
+import json { Json }
 
 pub type PanelCount = Int where 2 <= it <= 8
+pub type PanelIndex = Int where 0 <= it < 8
 
 pub table Style | label: Str        | fewest: PanelCount | most: PanelCount {
   half          | "Half"            | 2                  | 2
@@ -26,6 +28,9 @@ pub fn Style.description(self) -> Str {
 }
 
 pub data Fold { style: Style, panels: PanelCount } where style.fewest <= panels <= style.most
+
+pub Style is Json
+pub Fold is Json
 
 pub fn Fold.title(self) -> Text { "{@style.label} fold, {@panels} panels" }
 
@@ -81,8 +86,6 @@ pub spec fn wraps_around(fold: Fold, crease: PanelIndex, panel: PanelIndex) -> B
   (one, other) = (fold.layer(crease), fold.layer(crease + 1))
   min(one, other) < fold.layer(panel) < max(one, other)
 }
-
-pub type PanelIndex = Int where 0 <= it < 8
 
 // A panel has the same letter on both faces.
 pub fn letter(panel: Int) -> Str { "ABCDEFGH"[panel..panel + 1] }

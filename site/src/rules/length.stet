@@ -3,6 +3,7 @@
 // A design keeps its lengths in nanometers, so that switching units never makes them drift. It's
 // worked out in ticks, where a tick is the last digit that the page shows: 0.01 mm or 0.0001 in.
 // Nothing is rounded on its way to the screen, so figures that add up here add up there too.
+import json { Json }
 
 pub const millimeter = 1_000_000
 pub const inch = 25_400_000
@@ -15,6 +16,8 @@ pub table Unit | symbol: Str | tick: Int | places: Int | ticks_in_one: Int | rul
   millimeters  | "mm"        | 10_000    | 2           | 100               | 50
   inches       | "in"        | 2540      | 4           | 10_000            | 625
 }
+
+pub Unit is Json
 
 // Rounds a length to the nearest tick.
 pub fn Unit.ticks(self, length: Nanometers) -> Ticks {

@@ -1,4 +1,6 @@
 // The size and weight bands of domestic letters. Prices change too often to keep here.
+import json { Json }
+
 import ./length { inch, millimeter }
 
 pub table Carrier | label: Str {
@@ -6,6 +8,8 @@ pub table Carrier | label: Str {
   usps            | "USPS"
   deutsche_post   | "Deutsche Post"
 }
+
+pub Carrier is Json
 
 // A filled envelope, in nanometers and tenths of a gram.
 pub data Item { long: Int, short: Int, thickness: Int, weight: Int }

@@ -1,0 +1,51 @@
+// Starting over, and passing a design on as a link.
+import browser
+import icons { Icon }
+import json
+import router
+import widgets/toasts
+
+import ../rules/design { Design }
+import ../state
+
+pub action copy_text(text: Text, notice: Text) {
+  queue if running
+
+  if await Clipboard.write(text) {
+    toasts.show(notice, kind: :success)
+  } else {
+    toasts.show("This browser wouldn’t copy it.", kind: :error)
+  }
+}
+
+fn page_path() -> Text { router.url.cut('#').0.cut('?').0 }
+
+fn copy_link() {
+  query: Href = "?design={json.encode(state.current)}"
+  copy_text("{window.origin}{page_path()}{query}", "Link copied.")
+}
+
+// The design is taken out of the address, or a reload would undo whatever was changed since.
+task open_link {
+  shared = router.query("design") else return
+  if Href.on_this_site(page_path()) is some(plain) { router.replace(plain) }
+  if json.try_decode<Design>(shared) is some(opened) {
+    state.replace_design(opened, "Opened the design in this link.")
+  } else {
+    toasts.show("This link is damaged, so its design wasn’t opened.", kind: :error, duration: 0s)
+  }
+}
+
+pub view Toolbar() {
+  <div class="row toolbar">
+    <button class="ghost" on.click={copy_link()}><Icon name={icons.link}/>"Copy link"</button>
+    <button
+      class="ghost"
+      disabled={state.current == Design {}}
+      on.click={state.replace_design(Design {}, "Started over.")}
+    >
+      <Icon name={icons.rotate_ccw}/>
+      "Start over"
+    </button>
+  </div>
+}

@@ -1,0 +1,58 @@
+import test_tabs { css, open_tab }
+
+import ./settings { enter, inside_widths }
+
+with test_tabs
+
+test "a design outlasts a reload, and starting over can be undone" {
+  tab = open_tab("/")
+  expect tab.is_disabled("Start over")
+  tab.click("Gate")
+  tab.reload()
+  expect inside_widths(tab) == ["73.5", "150", "73.5"]
+  tab.click("Start over")
+  expect inside_widths(tab) == ["99.5", "99.5", "98"]
+  tab.click("Undo")
+  expect inside_widths(tab) == ["73.5", "150", "73.5"]
+}
+
+test "two tabs that edit at once keep each other's changes" {
+  (one, other) = (open_tab("/"), open_tab("/"))
+  one.type("Width", "300")
+  other.click("Zigzag")
+  one.press_in("Width", "enter")
+  for tab in [one, other] { expect inside_widths(tab) == ["100", "100", "100"] }
+}
+
+test "a link opens the same design elsewhere, and edits there outlast a reload" {
+  tab = open_tab("/")
+  tab.type("Sheet size", "US Letter")
+  tab.type("Envelope size", "US 6 × 9, 9 × 6 in: fits")
+  tab.click("Copy link")
+  link = tab.copied() else panic("nothing was copied")
+  expect link.starts_with("http")
+  friend = open_tab("/?" + (link.cut('?').1 else ""), browser: "friend")
+  expect inside_widths(friend) == ["3.6875", "3.6875", "3.625"]
+  expect friend.texts(css(".verdict")) == ["US 6 × 9 fits"]
+  friend.click("Half")
+  friend.reload()
+  expect inside_widths(friend) == ["5.5", "5.5"]
+}
+
+test "a damaged link leaves the saved design alone" {
+  tab = open_tab("/")
+  tab.click("Half")
+  damaged = each(`{"width":`, `{"width":5}`, `{"fold":{"style":"gate","panels":8}}`)
+  link: Href = "/?design={damaged}"
+  tab.visit("{link}")
+  expect tab.is_visible("This link is damaged, so its design wasn’t opened.")
+  expect inside_widths(tab) == ["148.5", "148.5"]
+}
+
+test "it still calculates when the browser can't save" {
+  tab = open_tab("/")
+  tab.set_storage_full(true)
+  tab.click("Half")
+  enter(tab, "Width", "300")
+  expect inside_widths(tab) == ["150", "150"]
+}
