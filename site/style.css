@@ -95,3 +95,10 @@ figcaption strong { margin-right: 0.25rem; color: var(--foreground) }
   .workbench { grid-template-columns: minmax(0, 1fr) }
   .results > section, .settings { padding: 1rem 0.75rem }
 }
+
+@media print {
+  html, body { background: none }
+  .settings, .toolbar, .segmented, .zoomable-buttons { display: none }
+  .masthead, .workbench { display: block; padding: 0 0 1rem }
+  .results > section { padding: 0; border: 0; break-inside: avoid }
+}

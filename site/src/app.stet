@@ -3,6 +3,7 @@ import widgets/toasts
 import ./rules/mailing { pack }
 import ./state
 import ./views/envelope_card { EnvelopeCard }
+import ./views/exports { Exports }
 import ./views/face_drawing { Faces }
 import ./views/measurements { Measurements }
 import ./views/overview { Overview }
@@ -25,7 +26,7 @@ view Page() {
         mailing = pack(state.current, plan)
         <section><Overview plan={plan} mailing={mailing}/></section>
         <section>
-          <h2>"Both faces"</h2>
+          <header class="card-heading"><h2>"Both faces"</h2><Exports plan={plan}/></header>
           <Faces plan={plan}/>
           <Measurements plan={plan}/>
         </section>

@@ -1,4 +1,4 @@
-// Starting over, and passing a design on as a link.
+// Starting over, printing, and passing a design on as a link.
 import browser
 import icons { Icon }
 import json
@@ -39,6 +39,7 @@ task open_link {
 pub view Toolbar() {
   <div class="row toolbar">
     <button class="ghost" on.click={copy_link()}><Icon name={icons.link}/>"Copy link"</button>
+    <button class="ghost" on.click={Window.print()}><Icon name={icons.printer}/>"Print"</button>
     <button
       class="ghost"
       disabled={state.current == Design {}}

@@ -1,0 +1,43 @@
+import test_tabs { open_tab }
+
+with test_tabs
+
+test "the printer gets both faces, with a figure that was still being typed" {
+  tab = open_tab("/")
+  tab.click("Double parallel")
+  tab.type("Tuck allowance", "2")
+  tab.click("Copy for your printer")
+  expect tab.copied() == """
+    Double parallel fold, 4 panels
+    Trimmed sheet: 297 × 210 mm
+    With 3 mm bleed: 303 × 216 mm
+    Folded: 75.5 × 210 mm
+    Paper: 150 gsm, 0.13 mm thick
+    Tuck allowance: at least 2 mm
+
+    Outside (front), from the left trimmed edge
+    Panels: 73 mm, 73 mm, 75.5 mm, 75.5 mm
+    Folds at: 73 mm (valley), 146 mm (mountain), 221.5 mm (mountain)
+
+    Inside (back), from the left trimmed edge
+    Panels: 75.5 mm, 75.5 mm, 73 mm, 73 mm
+    Folds at: 75.5 mm (valley), 151 mm (valley), 224 mm (mountain)
+    """
+}
+
+test "each template is at true size, with its own face's folds" {
+  tab = open_tab("/")
+  tab.click("Outside template")
+  tab.type("Sheet size", "US Letter")
+  tab.click("Inside template")
+  files = tab.downloads()
+  expect files.map(it => it.name) == ["roll-3-panels-outside.svg", "roll-3-panels-inside.svg"]
+  (outside, inside) = (files[0].text(), files[1].text())
+  expect outside.contains(`width="303mm" height="216mm" viewBox="0 0 30300 21600"`)
+  expect outside.contains(`translate(300 300)`)
+  expect outside.contains("<line x1='9800'") and outside.contains("<line x1='19750'")
+  expect outside.contains("<rect x='500' y='500' width='8800' height='20000'>")
+  expect outside.contains(">A: Front cover, 99.5 mm<")
+  expect inside.contains(`width="11.25in" height="8.75in" viewBox="0 0 112500 87500"`)
+  expect inside.contains("<line x1='36875'") and inside.contains("<line x1='73750'")
+}
