@@ -59,7 +59,6 @@ html, body { background: var(--desk); font-variant-numeric: tabular-nums }
   border: 1px solid var(--border);
   border-radius: 0.75rem;
   background: var(--card);
-  --background: var(--card);
 }
 
 /* The form stays beside whichever result is being read. */
@@ -73,6 +72,9 @@ html, body { background: var(--desk); font-variant-numeric: tabular-nums }
 figure { margin: 0; break-inside: avoid }
 figcaption { color: var(--muted-foreground) }
 figcaption strong { margin-right: 0.25rem; color: var(--foreground) }
+
+.measurements tr { --row-background: var(--card) }
+.measurements th { background: var(--card) }
 
 .swatch {
   display: inline-grid;
@@ -96,9 +98,15 @@ figcaption strong { margin-right: 0.25rem; color: var(--foreground) }
   .results > section, .settings { padding: 1rem 0.75rem }
 }
 
+/* On a phone, the model goes just above the buttons that change its fold. */
+@media screen and (max-width: 56rem) {
+  .results { display: contents }
+  .results > :first-child { order: -1 }
+}
+
 @media print {
   html, body { background: none }
   .settings, .toolbar, .segmented, .zoomable-buttons { display: none }
-  .masthead, .workbench { display: block; padding: 0 0 1rem }
+  .masthead, .workbench { display: block; padding: 0 0.75rem 1rem }
   .results > section { padding: 0; border: 0; break-inside: avoid }
 }

@@ -7,12 +7,7 @@ pub fn all_folds() -> List<Fold> {
   folds
 }
 
-// The panels' letters, from the cover down to the table.
-fn stack(style: Style, panels: PanelCount) -> Text {
-  fold = Fold { style, panels }
-  from_top = List.filled_by(panels, panel => panel).sorted_by(panel => -fold.layer(panel))
-  from_top.map(panel => "{letter(panel)}").join("")
-}
+fn stack(style: Style, panels: PanelCount) -> Text { Fold { style, panels }.stack().join("") }
 
 test "panels stack as they do in folded paper" {
   expect stack(:half, 2) == "AB"

@@ -1,6 +1,6 @@
 .choices {
   display: grid;
-  grid-template-columns: repeat(auto-fill, minmax(8.5rem, 1fr));
+  grid-template-columns: repeat(auto-fill, minmax(7.75rem, 1fr));
   align-items: start;
   gap: 0.6rem;
 }

@@ -13,7 +13,9 @@ pub view EndView(plan: Plan, mailing: Mailing) {
   has_more = mailing.copies > 1
 
   <figure class="end-view">
-    <figcaption><strong>"End view"</strong>" with the layers spread apart"</figcaption>
+    <figcaption>
+      <strong>"End view"</strong>" with layers {plan.layout.fold.stack().join(", ")} spread apart"
+    </figcaption>
     <svg
       viewBox="-275 -110 550 220"
       role="img"
@@ -51,12 +53,25 @@ fn sleeve_path(edge: F64, shoulder: F64) -> Text {
   "{top} Q{bend} 58 {shoulder} 58 H{-shoulder} Q{-bend} 58 {-edge} 0 Z"
 }
 
+// Spreading the layers makes the creases bulge, so a cover is lengthened to stay level with them.
+fn spread_widths(plan: Plan, width: F64, gap: F64) -> List<F64> {
+  fold = plan.layout.fold
+  var widths = plan.layout.widths.map(ticks => F64(ticks) * width / F64(plan.layout.widest()))
+  if fold.panels == 2 { return widths }
+  bulge = gap * F64((fold.layer(2) - fold.layer(1)).abs()) / 2.0
+  for end in [0, fold.panels - 1] {
+    if fold.depth(end) == 0 { widths[end] += bulge }
+  }
+
+  widths
+}
+
 view Folded(plan: Plan, width: F64, height: F64, y: F64) {
   fold = plan.layout.fold
-  widths = plan.layout.widths.map(ticks => F64(ticks) * width / F64(plan.layout.widest()))
   gap = min(height / F64(fold.layers() - 1), 26.0)
+  widths = spread_widths(plan, width, gap)
 
-  // Spreading the layers makes the creases bulge, so the drawing is squeezed back to its width.
+  // With its bulging creases, the drawing has to be squeezed back to its true width.
   (left, right) = folded_extent(trace_edge(fold, widths, gap))
 
   <FoldedEdge

@@ -17,7 +17,7 @@ pub view Exports(plan: Plan) {
   <div class="row toolbar">
     for face in Face.all {
       <button on.click={download(plan, face)}>
-        <Icon name={icons.download}/>"{face.label} template"
+        <Icon name={icons.download}/>"{face.label} template (SVG)"
       </button>
     }
     <button

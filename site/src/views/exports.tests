@@ -27,9 +27,9 @@ test "the printer gets both faces, with a figure that was still being typed" {
 
 test "each template is at true size, with its own face's folds" {
   tab = open_tab("/")
-  tab.click("Outside template")
+  tab.click("Outside template (SVG)")
   tab.type("Sheet size", "US Letter")
-  tab.click("Inside template")
+  tab.click("Inside template (SVG)")
   files = tab.downloads()
   expect files.map(it => it.name) == ["roll-3-panels-outside.svg", "roll-3-panels-inside.svg"]
   (outside, inside) = (files[0].text(), files[1].text())

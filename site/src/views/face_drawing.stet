@@ -77,7 +77,7 @@ view Panel(plan: Plan, face: Face, span: Span, scale: Scale) {
   (left, right) = (scale.x(span.left), scale.x(span.right))
   (middle_x, middle_y) = ((left + right) / 2.0, scale.y(plan.height) / 2.0)
   above = -scale.y(plan.bleed) - 12.0
-  is_narrow = right - left < 105.0
+  is_narrow = plan.layout.widths.any(width => scale.x(width) < 105.0)
 
   <g class="panel panel-{span.panel}">
     <Rectangle class="paper" area={plan.panel_area(span)} scale={scale}/>

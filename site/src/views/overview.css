@@ -1,4 +1,4 @@
-.overview { display: flex; flex-wrap: wrap; gap: 1rem 1.75rem }
+.overview { display: flex; flex-wrap: wrap-reverse; gap: 1rem 1.75rem }
 .overview > :global(.preview) { flex: 3 1 24rem }
 .facts { flex: 2 1 17rem; display: grid; align-content: center; gap: 0.4rem }
 

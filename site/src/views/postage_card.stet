@@ -45,6 +45,7 @@ view PostalBand(carrier: Carrier, mailing: Mailing) {
       max={band.largest.weight}
       value={item.weight}
     ></progress>
+    <small class="muted">"{grams(band.largest.weight - item.weight)} under the weight limit"</small>
     for caution in band.cautions(item) { <p class="alert warning">{caution}</p> }
   } else {
     <p class="alert warning">

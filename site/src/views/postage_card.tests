@@ -9,6 +9,7 @@ test "the weight and the band follow the number of flyers and the carrier" {
   tab.type("Flyers in each", "10")
   expect tab.texts(css(".weights dd")) == ["93.6 g", "5.1 g", "98.7 g"]
   expect tab.is_visible("It’s close to the weight limit, so a real one may be over.")
+  expect tab.is_visible("1.3 g under the weight limit")
   tab.click("Deutsche Post")
   expect tab.texts(css(".band p")) == ["Deutsche Post: Großbrief, up to 500 g"]
 }
