@@ -96,6 +96,7 @@ figcaption strong { margin-right: 0.25rem; color: var(--foreground) }
   .masthead, .workbench { padding-inline: 0.75rem }
   .workbench { grid-template-columns: minmax(0, 1fr) }
   .results > section, .settings { padding: 1rem 0.75rem }
+  .card-heading .toolbar button { flex: auto }
 }
 
 /* On a phone, the model goes just above the buttons that change its fold. */

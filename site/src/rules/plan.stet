@@ -20,6 +20,9 @@ pub fn work_out(design: Design) -> Plan? {
       and plan.layout.sheet == design.ticks(:width)
       and plan.layout.allowance == design.ticks(:allowance)
       and plan.height == design.ticks(:height)
+      and plan.thickness == design.ticks(:thickness)
+      and plan.safe_margin == design.ticks(:safe_margin)
+      and plan.unit == design.unit
   }
 
   // Nothing that can be entered makes a tucked panel as wide as the one around it.
