@@ -36,8 +36,17 @@ test "both drawings show the flyer and its envelope to the same scale" {
   sleeve = tab.bounding_box(css(".end-view .envelope"))
   folded = tab.bounding_box(css(".end-view .folded"))
   expect (folded.width / sleeve.width * 110.0 - 99.5).abs() < 1.0
+  expect tab.texts(css(".flat-view text")) == ["220 × 110 mm"]
   envelope = tab.bounding_box(css(".flat-view .envelope"))
   piece = tab.bounding_box(css(".flat-view .piece"))
   expect (piece.width / envelope.width * 220.0 - 210.0).abs() < 1.0
   expect (piece.height / envelope.height * 110.0 - 99.5).abs() < 1.0
+}
+
+test "the end view has the cover on top, and the tucked panel inside" {
+  tab = open_tab("/")
+  expect tab.texts(css(".end-view figcaption")) == ["End view with layers A, C, B spread apart"]
+  [cover, back, tucked] = tab.bounding_boxes(css(".folded path")) else panic("it has three panels")
+  expect cover.y < tucked.y and tucked.y + tucked.height < back.y + back.height
+  expect cover.x < tucked.x
 }

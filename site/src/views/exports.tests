@@ -38,6 +38,7 @@ test "each template is at true size, with its own face's folds" {
   expect outside.contains("<line x1='9800'") and outside.contains("<line x1='19750'")
   expect outside.contains("<rect x='500' y='500' width='8800' height='20000'>")
   expect outside.contains(">A: Front cover, 99.5 mm<")
+  expect outside.contains("dasharray='600 100 100 100'") and inside.contains("dasharray='1182 788'")
   expect inside.contains(`width="11.25in" height="8.75in" viewBox="0 0 112500 87500"`)
   expect inside.contains("<line x1='36875'") and inside.contains("<line x1='73750'")
 }
