@@ -82,7 +82,12 @@ pub fn Fold.depth(self, panel: Int) -> Int {
   }
 }
 
-pub fn Fold.tucks_inside(self, inner: Int, outer: Int) -> Bool { @depth(inner) > @depth(outer) }
+pub fn Fold.tucks_inside(self, inner: Size, outer: Size) -> Bool {
+  // Layout's claims call this, and would say nothing about a pair for which it panicked.
+  claim never panics
+
+  @depth(inner) > @depth(outer)
+}
 
 pub fn Fold.has_tucks(self) -> Bool { @depth(@panels - 1) > 0 }
 
