@@ -73,7 +73,9 @@ pub fn Fold.stack(self) -> List<Text> {
 }
 
 // How many allowances a panel has to give up, which is 0 for one that doesn't tuck in.
-pub fn Fold.depth(self, panel: Int) -> Int {
+pub fn Fold.depth(self, panel: Size) -> Int {
+  claim never panics
+
   match @style {
     :half | :zigzag => 0
     :roll => max(panel - 1, 0)
@@ -96,6 +98,13 @@ pub fn Fold.has_tucks(self) -> Bool { @depth(@panels - 1) > 0 }
 pub spec fn wraps_around(fold: Fold, crease: PanelIndex, panel: PanelIndex) -> Bool {
   (one, other) = (fold.layer(crease), fold.layer(crease + 1))
   min(one, other) < fold.layer(panel) < max(one, other)
+}
+
+// The cover that spans the whole folded piece.
+pub spec fn full_cover(fold: Fold) -> Int {
+  claim fold.layer(result) == 0 or fold.layer(result) == fold.layers() - 1
+
+  if fold.style == :gate { 1 } else { 0 }
 }
 
 // A panel has the same letter on both faces.

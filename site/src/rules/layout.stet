@@ -1,5 +1,5 @@
 // Divides a trimmed sheet into panels.
-import ./fold { Fold, PanelIndex, wraps_around }
+import ./fold { Fold, PanelIndex, full_cover, wraps_around }
 import ./length { Ticks }
 
 pub type Step = Int where 1 <= it <= 10_000
@@ -17,6 +17,12 @@ pub type Layout {
   claim @widths.sum() == @sheet
   // A panel that tucks inside another is narrower by at least the allowance.
   claim tucks_are_narrower(@fold, @widths, @allowance)
+  // From the cover on, no panel is wider than the one before, so none can fold out past it.
+  claim never_widens(@widths, full_cover(@fold))
+  // Panels that don't tuck in are equal, apart from a tick that wouldn't divide.
+  claim every panel in 0..@widths.size {
+    if @fold.depth(panel) == 0 { @widths[panel] >= @widths[full_cover(@fold)] - 1 }
+  }
   // A gate's flaps match, and each stops at least an allowance short of the middle.
   claim if @fold.style == :gate {
     @widths[0] == @widths[@widths.size - 1] and 4 * @widths[0] + 2 * @allowance <= @sheet
@@ -28,6 +34,10 @@ spec fn tucks_are_narrower(fold: Fold, widths: [Int], allowance: Int) -> Bool {
       if fold.tucks_inside(inner, outer) { widths[inner] + allowance <= widths[outer] }
     }
   }
+}
+
+spec fn never_widens(widths: [Int], from: Int) -> Bool {
+  every panel in 1..widths.size { panel <= from or widths[panel] <= widths[panel - 1] }
 }
 
 // Where panels tuck in, they're made whole multiples of `step` as far as the sheet allows. Returns
@@ -71,6 +81,7 @@ fn stepped_widths(fold: Fold, sheet: Ticks, allowance: Ticks, step: Step) -> Lis
   require fold.style is :roll | :parallel | :wrapped
   claim result.size == fold.panels and result.sum() == sheet
   claim tucks_are_narrower(fold, result, allowance)
+  claim result[0] == result[1] and never_widens(result, 0)
   claim if sheet >= 30 * (allowance + step) {
     every width in result { width > 0 }
   }
@@ -87,6 +98,7 @@ fn nested_widths(fold: Fold, sheet: Ticks, allowance: Ticks) -> List<Int> {
   require fold.style is :roll | :parallel | :wrapped
   claim result.size == fold.panels and result.sum() == sheet
   claim tucks_are_narrower(fold, result, allowance)
+  claim result[0] == result[1] and never_widens(result, 0)
   claim if sheet >= 30 * allowance and sheet >= 30 {
     every width in result { width > 0 }
   }
