@@ -41,16 +41,27 @@ pub spec fn has_clearance(piece: Piece, across: Int, along: Int, clearance: Int)
     and piece.height + piece.thickness + clearance <= along
 }
 
+// A piece may go in either way round.
+pub spec fn goes_in(piece: Piece, one_side: Int, other_side: Int, clearance: Int) -> Bool {
+  has_clearance(piece, one_side, other_side, clearance)
+    or has_clearance(piece, other_side, one_side, clearance)
+}
+
+// Whether each direction's figures are right, since the page reports them one by one.
+pub spec fn reports_gaps(fit: Fit, piece: Piece, clearance: Int) -> Bool {
+  fit.across.spare + piece.width + piece.thickness == fit.across.room
+    and fit.along.spare + piece.height + piece.thickness == fit.along.room
+    and fit.across.is_clear == (fit.across.spare >= clearance)
+    and fit.along.is_clear == (fit.along.spare >= clearance)
+}
+
 // Tries the piece with its long side along the envelope's, which is never the worse way round.
 pub fn try_fit(piece: Piece, one_side: Int, other_side: Int, clearance: Int) -> Fit {
   // It passes just when there's clearance in both directions, one way round or the other.
-  claim result.passes()
-    == (has_clearance(piece, one_side, other_side, clearance)
-      or has_clearance(piece, other_side, one_side, clearance))
+  claim result.passes() == goes_in(piece, one_side, other_side, clearance)
   claim result.long_side() == max(one_side, other_side)
   claim result.short_side() == min(one_side, other_side)
-  claim result.across.spare + piece.width + piece.thickness == result.across.room
-  claim result.along.spare + piece.height + piece.thickness == result.along.room
+  claim reports_gaps(result, piece, clearance)
 
   (long, short) = (max(one_side, other_side), min(one_side, other_side))
   (across, along) = if piece.width > piece.height { (long, short) } else { (short, long) }

@@ -1,6 +1,6 @@
 // The folded flyers in their envelope, and what the whole thing weighs.
 import ./design { Copies, Design }
-import ./envelope { Envelope, Fit, Piece, try_fit }
+import ./envelope { Envelope, Fit, Piece, goes_in, reports_gaps, try_fit }
 import ./length { Ticks, Unit }
 import ./paper { Side }
 import ./plan { Plan }
@@ -36,6 +36,29 @@ pub fn pack(design: Design, plan: Plan) -> Mailing {
       and every width in plan.layout.widths { width + needed <= result.fit.across.room }
   }
 
+  // It tries the envelope that was chosen or typed.
+  claim match design.envelope {
+    :smallest => result.envelope is not none
+    :standard(size) => result.envelope == size
+    :custom => result.envelope is none
+  }
+
+  claim if result.envelope is some(size) {
+    result.long == size.long and result.short == size.short
+  } else {
+    result.long == max(design.envelope_width, design.envelope_height)
+      and result.short == min(design.envelope_width, design.envelope_height)
+  }
+
+  // What it tries there is all of the flyers, folded and stacked.
+  claim result.unit == plan.unit and result.copies == design.copies
+  claim result.piece.width == plan.layout.widest() and result.piece.height == plan.height
+  claim result.piece.thickness == plan.thickness * plan.layout.fold.layers() * design.copies
+
+  // That envelope passes if, and only if, they have clearance in both directions.
+  claim result.fit.passes()
+    == goes_in(result.piece, result.fit.long_side(), result.fit.short_side(), result.clearance)
+  claim reports_gaps(result.fit, result.piece, result.clearance)
   claim result.clearance > 0 and result.clearance == design.ticks(:clearance)
   claim result.fit.long_side() == plan.unit.ticks(result.long)
   claim result.fit.short_side() == plan.unit.ticks(result.short)
@@ -79,7 +102,13 @@ pub fn envelopes_in(unit: Unit) -> List<Envelope> {
   Envelope.all.filter(it => it.unit == unit).sorted_by(it => it.long * it.short)
 }
 
+spec fn is_large_enough(size: Envelope, piece: Piece, unit: Unit, clearance: Int) -> Bool {
+  goes_in(piece, unit.ticks(size.long), unit.ticks(size.short), clearance)
+}
+
 pub fn fit_in(size: Envelope, piece: Piece, unit: Unit, clearance: Ticks) -> Fit {
+  claim result.passes() == is_large_enough(size, piece, unit, clearance)
+
   try_fit(piece, unit.ticks(size.long), unit.ticks(size.short), clearance)
 }
 

@@ -33,4 +33,23 @@ test "when nothing fits, the largest envelope fails" {
   expect mailing.envelope == Envelope.c4 and not mailing.fit.passes()
 }
 
+test "a chosen envelope is the one that's tried, whatever the unit and the custom size" {
+  design = Design { envelope_width: 400_000_000, envelope_height: 400_000_000 }
+  number_10 = mailing_of(Design { ..design, envelope: :standard(:us_10) })
+  expect (number_10.fit.across.room, number_10.fit.along.room) == (10_478, 24_130)
+  expect number_10.fit.passes()
+  expect not mailing_of(Design { ..design, envelope: :standard(:c6) }).fit.passes()
+}
+
+fn passes_custom(envelope_width: Side, envelope_height: Side) -> Bool {
+  mailing_of(Design { envelope: :custom, envelope_width, envelope_height, copies: 2 }).fit.passes()
+}
+
+// Two flyers of 99.5 × 210 mm are 0.78 mm thick, and need 3 mm more.
+test "a typed envelope passes with exactly the clearance, whichever side is typed first" {
+  expect passes_custom(103_280_000, 213_780_000) and passes_custom(213_780_000, 103_280_000)
+  expect not passes_custom(103_270_000, 213_780_000) and not passes_custom(213_780_000, 103_270_000)
+  expect not passes_custom(103_280_000, 213_770_000) and not passes_custom(213_770_000, 103_280_000)
+}
+
 expect (ounces(283), ounces(284)) == ("1.00 oz", "1.01 oz")
