@@ -38,7 +38,8 @@ pub fn pack(design: Design, plan: Plan) -> Mailing {
 
   // It tries the envelope that was chosen or typed.
   claim match design.envelope {
-    :smallest => result.envelope is not none
+    :smallest =>
+      result.envelope is some(size) and is_best(size, result.piece, plan.unit, result.clearance)
     :standard(size) => result.envelope == size
     :custom => result.envelope is none
   }
@@ -97,8 +98,15 @@ fn weigh(width: Side, height: Side, grammage: Int) -> Int {
   (square_microns * grammage).ceil_div(100_000_000_000)
 }
 
+spec fn area(size: Envelope) -> Int { size.long * size.short }
+
 // The envelopes that are sold where this unit is used, from the smallest to the largest.
 pub fn envelopes_in(unit: Unit) -> List<Envelope> {
+  claim every size: Envelope { result.has(size) == (size.unit == unit) }
+  claim every later in 0..result.size {
+    every earlier in 0..later { area(result[earlier]) <= area(result[later]) }
+  }
+
   Envelope.all.filter(it => it.unit == unit).sorted_by(it => it.long * it.short)
 }
 
@@ -112,8 +120,24 @@ pub fn fit_in(size: Envelope, piece: Piece, unit: Unit, clearance: Ticks) -> Fit
   try_fit(piece, unit.ticks(size.long), unit.ticks(size.short), clearance)
 }
 
-// If none passes, it's the largest, so that the page can show how far off that is.
+// Among this unit's sizes, `chosen` passes if any does, and none with a smaller area passes. If
+// none passes, it's the largest, so that the page can show how far off that is.
+spec fn is_best(chosen: Envelope, piece: Piece, unit: Unit, clearance: Int) -> Bool {
+  passes = is_large_enough(chosen, piece, unit, clearance)
+  chosen.unit == unit and every other: Envelope {
+    if other.unit == unit {
+      if is_large_enough(other, piece, unit, clearance) {
+        passes and area(chosen) <= area(other)
+      } else {
+        passes or area(chosen) >= area(other)
+      }
+    }
+  }
+}
+
 fn smallest_for(piece: Piece, unit: Unit, clearance: Ticks) -> Envelope {
+  claim is_best(result, piece, unit, clearance)
+
   sizes = envelopes_in(unit)
   sizes.first_where(size => fit_in(size, piece, unit, clearance).passes())
     else sizes[sizes.size - 1]

@@ -33,6 +33,20 @@ test "when nothing fits, the largest envelope fails" {
   expect mailing.envelope == Envelope.c4 and not mailing.fit.passes()
 }
 
+test "each size is picked for the largest piece that it takes" {
+  size = each(Envelope.all)
+  (long, short) = (size.unit.ticks(size.long), size.unit.ticks(size.short))
+  piece = Piece { width: short - 340, height: long - 340, thickness: 40 }
+  expect smallest_for(piece, size.unit, 300) == size
+}
+
+test "only the unit's own sizes are picked, even if one of the others would fit" {
+  metric = Design { height: 305_000_000 }
+  expect mailing_of(metric).envelope == Envelope.c4 and mailing_of(metric).fit.passes()
+  imperial = mailing_of(Design { ..metric, unit: :inches })
+  expect imperial.envelope == Envelope.us_9_by_12 and not imperial.fit.passes()
+}
+
 test "a chosen envelope is the one that's tried, whatever the unit and the custom size" {
   design = Design { envelope_width: 400_000_000, envelope_height: 400_000_000 }
   number_10 = mailing_of(Design { ..design, envelope: :standard(:us_10) })

@@ -14,6 +14,8 @@ test "the smallest envelope follows the fold, and a chosen one stays" {
   tab.type("Envelope size", "DL, 220 × 110 mm: too small")
   expect tab.texts(css(".verdict")) == ["DL doesn’t fit"]
   expect tab.texts(css(".gaps .danger")) == ["Across the panels: it needs 41.76 mm more room."]
+  tab.type("Envelope size", "Smallest that fits")
+  expect tab.texts(css(".verdict")) == ["C5 fits"]
 }
 
 test "an envelope that's larger than the flyer still fails without its clearance" {
