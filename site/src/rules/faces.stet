@@ -20,6 +20,14 @@ pub data Crease { key at: Int, is_valley: Bool }
 
 pub fn span(layout: Layout, face: Face, panel: Int) -> Span {
   require 0 <= panel < layout.fold.panels
+  claim result.panel == panel and result.right - result.left == layout.widths[panel]
+  claim 0 <= result.left and result.right <= layout.sheet
+
+  // To its left are the earlier letters on the inside, and the later ones on the outside.
+  claim result.left == match face {
+    :inside => layout.widths[..panel].sum()
+    :outside => layout.widths[panel + 1..].sum()
+  }
 
   (start, end) = (layout.widths[..panel].sum(), layout.widths[..panel + 1].sum())
   match face {
@@ -37,6 +45,9 @@ pub fn spans(layout: Layout, face: Face) -> List<Span> {
   claim result[0].left == 0 and result[result.size - 1].right == layout.sheet
   claim every i in 1..result.size { result[i].left == result[i - 1].right }
 
+  // The drawings and exports use this list, and the table uses `span`, so the two have to agree.
+  claim every one in result { one == span(layout, face, one.panel) }
+
   count = layout.fold.panels
   List.filled_by(count, i => span(layout, face, if face == :inside { i } else { count - 1 - i }))
 }
@@ -45,6 +56,9 @@ pub fn spans(layout: Layout, face: Face) -> List<Span> {
 pub fn creases(layout: Layout, face: Face) -> List<Crease> {
   claim result.size == layout.fold.panels - 1
   claim every i in 0..result.size { result[i].at == spans(layout, face)[i].right }
+  claim if face == :inside {
+    every i in 0..result.size { result[i].is_valley == layout.fold.is_valley(i) }
+  }
 
   panels = spans(layout, face)
   List.filled_by(panels.size - 1, i => {
@@ -61,6 +75,17 @@ pub proof fn faces_mirror(layout: Layout, i: Size) {
   spec back = creases(layout, :inside)[layout.fold.panels - 2 - i]
   claim back.at == layout.sheet - front.at
   claim back.is_valley != front.is_valley
+}
+
+// Each lettered panel is in the mirrored place on the other face, so its two sides line up.
+pub proof fn panels_mirror(layout: Layout, panel: Size) {
+  require panel < layout.fold.panels
+
+  spec front = span(layout, :outside, panel)
+  spec back = span(layout, :inside, panel)
+  claim back.left == layout.sheet - front.right and back.right == layout.sheet - front.left
+  claim spans(layout, :inside)[panel] == back
+  claim spans(layout, :outside)[layout.fold.panels - 1 - panel] == front
 }
 
 pub fn role(fold: Fold, face: Face, panel: Int) -> Role {
