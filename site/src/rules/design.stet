@@ -90,6 +90,13 @@ pub fn Design.suggested_allowance(self) -> Nanometers {
 
 // The length in use, just as its field shows it.
 pub fn Design.ticks(self, measure: Measure) -> Ticks {
+  // What's entered always wins over the usual figure, and is taken to the nearest tick.
+  claim if @entered(measure) is some(length) {
+    2 * (result * @unit.tick - length).abs() <= @unit.tick
+  }
+
+  claim never panics
+
   @unit.ticks(@entered(measure) else @usual(measure) else panic("a blank has a usual length"))
 }
 

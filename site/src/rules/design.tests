@@ -24,6 +24,19 @@ test "thicker paper gets a larger allowance, unless one was entered" {
   expect design.ticks(:allowance) == 1000
 }
 
+fn margins(design: Design) -> List<Text> {
+  [Measure.bleed, :safe_margin, :clearance].map(it => design.unit.show(design.ticks(it)))
+}
+
+test "a margin that's cleared takes its unit's usual figure" {
+  var design = Design { bleed: 0, safe_margin: 0, clearance: millimeter }
+  expect margins(design) == ["0 mm", "0 mm", "1 mm"]
+  for measure in [Measure.bleed, :safe_margin, :clearance] { design.enter(measure, none) }
+  expect margins(design) == ["3 mm", "5 mm", "3 mm"]
+  design.unit = :inches
+  expect margins(design) == ["0.125 in", "0.25 in", "0.125 in"]
+}
+
 test "a turned sheet is still a standard size, and stays turned" {
   var design = Design {}
   design.turn_sheet()

@@ -21,12 +21,18 @@ pub fn work_out(design: Design) -> Plan? {
       and plan.layout.allowance == design.ticks(:allowance)
       and plan.height == design.ticks(:height)
       and plan.thickness == design.ticks(:thickness)
+      and plan.bleed == design.ticks(:bleed)
       and plan.safe_margin == design.ticks(:safe_margin)
       and plan.unit == design.unit
   }
 
   // Nothing that can be entered makes a tucked panel as wide as the one around it.
   claim if result is some(plan) { plan.layout.allowance > 0 }
+
+  // Refusing every design would keep the claims above.
+  claim if design.ticks(:width) >= 30 * (design.ticks(:allowance) + design.unit.ruler_mark) {
+    result is not none
+  }
 
   step = if design.rounds_to_ruler { design.unit.ruler_mark } else { 1 }
   Plan {
@@ -50,7 +56,13 @@ pub fn Plan.trim_area(self) -> Area {
   Area { left: 0, top: 0, width: @layout.sheet, height: @height }
 }
 
-pub fn Plan.bleed_area(self) -> Area { @trim_area().inset(-@bleed) }
+pub fn Plan.bleed_area(self) -> Area {
+  // It reaches past each of the four trimmed edges by the bleed.
+  claim result.left == -@bleed and result.left + result.width == @layout.sheet + @bleed
+  claim result.top == -@bleed and result.top + result.height == @height + @bleed
+
+  @trim_area().inset(-@bleed)
+}
 
 // Where text is clear of the knife and the creases. It's none if the margins leave no room.
 pub fn Plan.safe_area(self, span: Span) -> Area? {

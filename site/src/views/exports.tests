@@ -1,4 +1,5 @@
-import test_tabs { open_tab }
+import test_tabs { css, open_tab }
+import ./settings { enter }
 
 with test_tabs
 
@@ -41,4 +42,21 @@ test "each template is at true size, with its own face's folds" {
   expect outside.contains("dasharray='600 100 100 100'") and inside.contains("dasharray='1182 788'")
   expect inside.contains(`width="11.25in" height="8.75in" viewBox="0 0 112500 87500"`)
   expect inside.contains("<line x1='36875'") and inside.contains("<line x1='73750'")
+}
+
+// The usual bleed and clearance are both 3 mm, so only an entered one tells them apart.
+test "an entered bleed reaches the page, the note and the template" {
+  tab = open_tab("/")
+  enter(tab, "Bleed", "7")
+  expect tab.is_visible("311 × 224 mm") and tab.is_visible("Bleed, 7 mm, trimmed off")
+  tab.click("Copy for your printer")
+  note = tab.copied() else panic("nothing was copied")
+  expect note.contains("Trimmed sheet: 297 × 210 mm\nWith 7 mm bleed: 311 × 224 mm\n")
+  tab.click("Inside template (SVG)")
+  template = tab.downloads()[0].text()
+  expect template.contains(`width="311mm" height="224mm" viewBox="0 0 31100 22400"`)
+  expect template.contains("translate(700 700)")
+  expect template.contains("<rect x='-700' y='-700' width='31100' height='22400'>")
+  expect template.contains("<rect x='0' y='0' width='29700' height='21000'>")
+  expect template.contains("<line x1='9950' x2='9950' y1='-700' y2='21700'")
 }
