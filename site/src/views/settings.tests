@@ -19,6 +19,28 @@ test "a US Letter sheet is measured in inches" {
   expect inside_widths(tab) == ["2.875", "2.875", "2.75"]
 }
 
+test "US Legal and US Tabloid get their own panels, envelopes and weights" {
+  tab = open_tab("/")
+  tab.type("Sheet size", "US Legal")
+  expect inside_widths(tab) == ["4.6875", "4.6875", "4.625"]
+  expect tab.texts(css(".facts dd")) == [
+    "4.6875 × 8.5 in",
+    "14.25 × 8.75 in",
+    "at least 0.0625 in",
+    "US 6 × 9 fits",
+    "about 0.67 oz (18.9 g)",
+  ]
+  tab.type("Sheet size", "US Tabloid")
+  expect inside_widths(tab) == ["5.6875", "5.6875", "5.625"]
+  expect tab.texts(css(".facts dd")) == [
+    "5.6875 × 11 in",
+    "17.25 × 11.25 in",
+    "at least 0.0625 in",
+    "US 9 × 12 fits",
+    "about 1.15 oz (32.6 g)",
+  ]
+}
+
 test "a style offers only the numbers of panels that it can have" {
   tab = open_tab("/")
   tab.click("Zigzag")
