@@ -64,6 +64,14 @@ pub fn pack(design: Design, plan: Plan) -> Mailing {
   claim result.fit.long_side() == plan.unit.ticks(result.long)
   claim result.fit.short_side() == plan.unit.ticks(result.short)
 
+  // Rounding never makes a letter look lighter than its paper is.
+  claim is_not_under(
+    result.flyers_weight,
+    design.width * design.height,
+    design.grammage * design.copies,
+  )
+  claim is_not_under(result.envelope_weight, result.long * result.short, envelope_grammage)
+
   (unit, clearance) = (plan.unit, design.ticks(:clearance))
   piece = Piece {
     width: plan.layout.widest(),
@@ -93,7 +101,14 @@ pub fn pack(design: Design, plan: Plan) -> Mailing {
   }
 }
 
-fn weigh(width: Side, height: Side, grammage: Int) -> Int {
+// A square meter is 10^18 square nanometers, and a weight is in tenths of a gram.
+spec fn is_not_under(weight: Int, square_nanometers: Int, grammage: Int) -> Bool {
+  weight * 100_000_000_000_000_000 >= square_nanometers * grammage
+}
+
+fn weigh(width: Side, height: Side, grammage: Size) -> Int {
+  claim is_not_under(result, width * height, grammage)
+
   square_microns = width.ceil_div(1000) * height.ceil_div(1000)
   (square_microns * grammage).ceil_div(100_000_000_000)
 }

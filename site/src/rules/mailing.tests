@@ -66,4 +66,15 @@ test "a typed envelope passes with exactly the clearance, whichever side is type
   expect not passes_custom(103_280_000, 213_770_000) and not passes_custom(213_770_000, 103_280_000)
 }
 
+test "what's posted is the envelope's size, with its own paper's thickness and weight added" {
+  expect mailing_of(Design { copies: 2 }).as_posted()
+    == Item { long: 220_000_000, short: 110_000_000, thickness: 1_230_000, weight: 239 }
+}
+
+test "the largest and heaviest mailing can be weighed" {
+  side: Side = 1_524_000_000
+  mailing = mailing_of(Design { width: side, height: side, grammage: 600, copies: 20 })
+  expect grams(mailing.flyers_weight) == "27871.0 g"
+}
+
 expect (ounces(283), ounces(284)) == ("1.00 oz", "1.01 oz")

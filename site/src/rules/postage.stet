@@ -84,6 +84,14 @@ fn Carrier.bands(self) -> List<Band> {
 
 // Returns none for something that the carrier wouldn't take as a letter.
 pub fn Carrier.band_for(self, item: Item) -> Band? {
+  // The harm to rule out: buying stamps for a band that the letter is too large or too heavy for.
+  claim if result is some(band) {
+    item.long <= band.largest.long
+      and item.short <= band.largest.short
+      and item.thickness <= band.largest.thickness
+      and item.weight <= band.largest.weight
+  }
+
   if self == :usps and (item.long < 5 * inch or item.short < inch * 7 / 2) { return none }
   @bands().first_where(band => band.takes(item))
 }
