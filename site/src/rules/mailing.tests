@@ -69,6 +69,9 @@ test "a typed envelope passes with exactly the clearance, whichever side is type
 test "what's posted is the envelope's size, with its own paper's thickness and weight added" {
   expect mailing_of(Design { copies: 2 }).as_posted()
     == Item { long: 220_000_000, short: 110_000_000, thickness: 1_230_000, weight: 239 }
+
+  // In inches, each of the six layers is 0.0051 in.
+  expect mailing_of(Design { copies: 2, unit: :inches }).as_posted().thickness == 1_227_240
 }
 
 test "the largest and heaviest mailing can be weighed" {

@@ -33,6 +33,23 @@ test "an envelope that's larger than the flyer still fails without its clearance
     == ["and 2 more", "Envelope, 105 mm", "Contents, 99.5 mm wide and 1.17 mm thick"]
 }
 
+// With 10 mm of clearance, the flyer needs 220.39 × 109.89 mm.
+test "the list of sizes and the verdict's color follow the clearance" {
+  tab = open_tab("/")
+  enter(tab, "Clearance", "10")
+  expect tab.screen().contains("An envelope passes with at least 10 mm to spare")
+  expect tab.texts(css(".size option")).filter(it => it.ends_with(": fits")) == [
+    "C6/5, 229 × 114 mm: fits",
+    "C5, 229 × 162 mm: fits",
+    "C4, 324 × 229 mm: fits",
+    "US 6 × 9, 9 × 6 in: fits",
+    "US 9 × 12, 12 × 9 in: fits",
+  ]
+  expect tab.texts(css(".verdict .success")) == ["C6/5 fits"]
+  tab.type("Envelope size", "DL, 220 × 110 mm: too small")
+  expect tab.texts(css(".verdict .danger")) == ["DL doesn’t fit"]
+}
+
 test "both drawings show the flyer and its envelope to the same scale" {
   tab = open_tab("/")
   sleeve = tab.bounding_box(css(".end-view .envelope"))

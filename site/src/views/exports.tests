@@ -26,6 +26,14 @@ test "the printer gets both faces, with a figure that was still being typed" {
     """
 }
 
+test "the printer is told which paper was chosen" {
+  tab = open_tab("/")
+  tab.type("Paper stock", "Uncoated card, 350 gsm")
+  tab.click("Copy for your printer")
+  note = tab.copied() else panic("nothing was copied")
+  expect note.contains("Paper: 350 gsm, 0.42 mm thick\nTuck allowance: at least 2.5 mm\n")
+}
+
 test "each template is at true size, with its own face's folds" {
   tab = open_tab("/")
   tab.click("Outside template (SVG)")
@@ -42,6 +50,8 @@ test "each template is at true size, with its own face's folds" {
   expect outside.contains("dasharray='600 100 100 100'") and inside.contains("dasharray='1182 788'")
   expect inside.contains(`width="11.25in" height="8.75in" viewBox="0 0 112500 87500"`)
   expect inside.contains("<line x1='36875'") and inside.contains("<line x1='73750'")
+  expect inside.contains("<rect x='76250' y='2500' width='31250' height='80000'>")
+  expect inside.contains(">A: Inner page, 3.6875 in<")
 }
 
 // The usual bleed and clearance are both 3 mm, so only an entered one tells them apart.

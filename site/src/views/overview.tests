@@ -13,6 +13,10 @@ test "heavy card and a tight allowance get warnings, but only where they apply" 
     == ["This paper may buckle with an allowance under 2.5 mm.", scoring]
   tab.click("Zigzag")
   expect tab.texts(css(".advice p")) == [scoring]
+  enter(tab, "Weight", "200")
+  expect tab.texts(css(".advice p")) == [scoring]
+  enter(tab, "Weight", "199")
+  expect tab.count(css(".advice p")) == 0
 }
 
 test "panels too narrow to fold or to write on get warnings" {
