@@ -6,7 +6,7 @@ A calculator for folded flyers and menus. It narrows the panels that tuck inside
 2. Read the folds, safe text areas and bleed from the two faces. Download either face as a true-size SVG template, or copy the measurements for your printer.
 3. See it end on in its envelope, with its weight and its postage band.
 
-A length can be typed as `8.5`, `8 1/2` or `210 mm`, and is taken at Enter or when you leave the field. It's used as the field then shows it, to 0.01 mm or 0.0001 in. The browser keeps your design, and Copy link shares it.
+A length can be typed as `8.5`, `8 1/2` or `210 mm`, and is taken at Enter or when you leave the field. The panels and the envelope's verdict use it as the field then shows it, to 0.01 mm or 0.0001 in, while the weight and the postage band use the sheet's and envelope's sizes as typed. The browser keeps your design, and Copy link shares it.
 
 It's written in Stet, whose pages are experimental, and it has only been tried in Chromium.
 
@@ -21,28 +21,57 @@ It's written in Stet, whose pages are experimental, and it has only been tried i
 - **Rounding.** Folds with tucks are rounded to 0.5 mm or 1/16 in where the sheet allows, so a panel may give up more than the allowance. A switch turns that off.
 - **Clearance** is the total in each direction, and not for each side. It's 3 mm or 1/8 in unless you enter another, after the thickness of the contents is taken off. The flyer may go in either way round.
 - **Front and back.** The front is the outside, with the cover. Folds run along the sheet's height, and it's turned over from left to right.
-- **Units.** Choosing a standard sheet changes to the unit that it's sold in. Blank margins take that unit's usual figures, and "Smallest that fits" picks from ISO envelopes for millimeters and US ones for inches. If none fits, it shows the largest failing.
+- **Units.** Choosing a standard sheet changes to the unit that it's sold in. Blank margins take that unit's usual figures.
+- **"Smallest that fits"** goes by area, and picks from ISO envelopes for millimeters and US ones for inches. If none of those fits, it shows the largest failing. So in inches a 12 in tall flyer fails in a US 9 × 12, though the list shows that a C4 would fit.
 - **Weights are estimates,** rounded up, for an envelope of 90 gsm paper. The paper thicknesses are typical ones. The domestic bands for Royal Mail, USPS and Deutsche Post haven't been checked against those carriers' current guides, and no prices are given.
 
 ## The rules that it keeps
 
 These are proved for every design, in site/src/rules.
 
-| Rule | Claims |
+| The panels | Claims |
 |-|-|
 | The panel widths add up exactly to the trimmed sheet, and each is above zero. | `Layout`, `work_out` |
 | A panel that tucks inside another is narrower by at least the allowance, which is never zero. | `Layout`, `work_out` |
-| A panel that has a crease folded around it is at least the allowance narrower than both of that crease's panels. This goes by the order of the layers, so it also checks the list of what tucks in. | `nothing_buckles` |
+| Panels that don't tuck in are equal, to within 0.01 mm or 0.0001 in. | `Layout` |
 | A gate's flaps match, and each stops at least the allowance short of the middle. | `Layout` |
-| A sheet that's at least 30 times as wide as the allowance plus the rounding step can always be divided. | `divide` |
+| A sheet that's at least 30 times as wide as the allowance plus the rounding step can always be divided. | `divide`, `work_out` |
+| The sheet's size and thickness, the allowance, bleed, safe margin and clearance are the entered ones, to the nearest 0.01 mm or 0.0001 in. | `Design.enter`, `Design.ticks`, `work_out`, `pack` |
+
+| Once it's folded | Claims |
+|-|-|
+| No panel sticks out past the cover, so the piece is no wider than its widest panel. | `stays_within_cover`, `folds_to_widest` |
+| A panel stops at least the allowance short of any crease that's folded around it, such as the spine, and is that much narrower than both of that crease's panels. This goes by the order of the layers, so it also checks the list of what tucks in. | `clears_creases`, `nothing_buckles` |
+| The piece is no thicker than the layers that are counted for it. | `Fold.layers`, `layers_are_single` |
+
+| The two faces | Claims |
+|-|-|
 | The back's folds mirror the front's, and a valley on one is a mountain on the other. | `faces_mirror` |
+| Each lettered panel has its own width, and is in the mirrored place on the other face. The places that are worked out for the table are the same as those for the drawings. | `span`, `spans`, `panels_mirror` |
 | A safe area is the safe margin in from each edge of its panel. | `Plan.safe_area` |
-| An envelope passes if, and only if, there's clearance in both directions. When it passes, every panel has that clearance, with the thickness of all the flyers counted. | `try_fit`, `pack` |
+| The artwork reaches past all four trimmed edges by the bleed. | `Plan.bleed_area` |
 
-These are only tested:
+| The envelope and postage | Claims |
+|-|-|
+| The envelope that's tried is the one that was chosen or typed. | `pack` |
+| It passes if, and only if, there's clearance in both directions, with the thickness of all the flyers counted. When it passes, every panel has that clearance. | `pack`, `try_fit` |
+| "Smallest that fits" passes whenever one of the unit's sizes would, and no smaller one of them does. If none would, it's the largest. | `pack`, `smallest_for` |
+| The flyers' and the envelope's weights are never rounded down. | `pack` |
+| A letter that's given a band is within that band's largest size and weight. | `Carrier.band_for` |
 
-- The order of each style's layers, and that a folded piece is no wider than its widest panel. The tests fold an A4 sheet geometrically in every style, and check that no panel passes through another.
-- Reading and writing lengths, the covers, the warnings, picking the smallest envelope, the weights and the postage bands.
+### Where the proofs stop
+
+- They end at the figures. Passing a field's value in, and showing the answer, are only tested.
+- They fold ideal paper, whose creases take up no width. Only the allowance and the clearance make room for a real bend.
+- They take the order and number of each style's layers as given, along with the tables of sheets, papers, envelopes and bands, and the usual figures for blank fields. The tests' figures for those tables haven't been checked against published ones.
+- Most claims are about calls that return, and overflows and indexes that aren't proved safe are checked at run time. `Fold.tucks_inside` and `Fold.depth`, on which the tuck rules rest, are proved to return, and `stet prove` lists no function as assumed.
+
+### Only tested
+
+- The order of each style's layers, and which way each crease bends. The tests fold every style geometrically, on every standard sheet and on generated designs. On the standard sheets, they also check that no panel passes through another on the way.
+- That panels are rounded to the ruler, and give up little more than they have to.
+- That a weight isn't too high, that the right size and weight are looked up for postage, and that the band is the cheapest that takes them. Each carrier's size and weight limits are tried from both sides.
+- The standard sizes, the usual margins, reading and writing lengths, which panels are named as covers, and the warnings.
 - All that the page shows, draws, saves, shares and exports. Page tests compare its figures with ones that were worked out by hand.
 
 The printout and dark mode have only been looked at, and the templates haven't been opened in a design program.
@@ -51,7 +80,7 @@ The printout and dark mode have only been looked at, and the templates haven't b
 
 | In site/src | What it has |
 |-|-|
-| rules/ | The measurements, in whole numbers, with their claims |
+| rules/ | The measurements, in whole numbers, with their claims. folded.stet has only proofs, of where the folded panels land |
 | geometry/ | The shape of the sheet as it folds, for the model and the end views |
 | export/ | The SVG templates and the note for the printer |
 | state.stet | The saved design |
