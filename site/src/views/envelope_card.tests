@@ -33,6 +33,16 @@ test "an envelope that's larger than the flyer still fails without its clearance
     == ["and 2 more", "Envelope, 105 mm", "Contents, 99.5 mm wide and 1.17 mm thick"]
 }
 
+// The 57 layers are 7.068 mm thick, and a DL is 10 mm longer than the flyer.
+test "every digit of the paper's thickness counts against the clearance" {
+  tab = open_tab("/")
+  tab.type("Envelope size", "DL, 220 × 110 mm: fits")
+  enter(tab, "Thickness", "0.124")
+  tab.type("Flyers in each", "19")
+  expect tab.texts(css(".verdict")) == ["DL doesn’t fit"]
+  expect tab.texts(css(".gaps .danger")) == ["Along the folds: it needs 0.07 mm more room."]
+}
+
 // With 10 mm of clearance, the flyer needs 220.39 × 109.89 mm.
 test "the list of sizes and the verdict's color follow the clearance" {
   tab = open_tab("/")

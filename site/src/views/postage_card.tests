@@ -1,4 +1,5 @@
 import test_tabs { css, open_tab }
+import ./settings { enter }
 
 with test_tabs
 
@@ -18,6 +19,15 @@ test "a light letter can be too thick for its band" {
   tab = open_tab("/")
   tab.click("6 panels")
   tab.type("Flyers in each", "6")
+  expect tab.texts(css(".band p")) == ["Royal Mail: Large Letter, up to 100 g"]
+}
+
+// The 45 layers are 4.68 mm thick, and the envelope adds 0.45 mm. A Letter can be 5 mm.
+test "every digit of the paper's thickness counts toward the band" {
+  tab = open_tab("/")
+  tab.type("Sheet size", "A5")
+  enter(tab, "Thickness", "0.104")
+  tab.type("Flyers in each", "15")
   expect tab.texts(css(".band p")) == ["Royal Mail: Large Letter, up to 100 g"]
 }
 
