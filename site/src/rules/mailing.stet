@@ -3,7 +3,7 @@ import ./design { Copies, Design }
 import ./envelope { Envelope, Fit, Piece, goes_in, reports_gaps, try_fit }
 import ./length { Ticks, Unit }
 import ./paper { Side }
-import ./plan { Plan }
+import ./plan { Plan, work_out }
 import ./postage { Item }
 
 // An envelope is taken to be of 90 gsm paper, and 2.3 times its own size with its flap and seams.
@@ -99,6 +99,27 @@ pub fn pack(design: Design, plan: Plan) -> Mailing {
     flyers_weight: weigh(design.width, design.height, design.grammage * design.copies),
     envelope_weight: weigh(long, short, envelope_grammage),
   }
+}
+
+// These harms go by the sizes as they were typed, so no rounding on the way can hide them.
+pub proof fn never_understates(design: Design, plan: Plan) {
+  require work_out(design) == plan
+
+  spec mailing = pack(design, plan)
+  spec paper = design.thickness * design.fold.layers() * design.copies
+
+  // An envelope that passes has its clearance around all of the paper.
+  spec tick = design.unit.tick
+  claim if mailing.fit.passes() {
+    (plan.layout.widest() + mailing.clearance) * tick + paper <= mailing.fit.across.room * tick
+      and (plan.height + mailing.clearance) * tick + paper <= mailing.fit.along.room * tick
+  }
+
+  // Postage is looked up for that envelope, with all of the paper in it.
+  spec posted = mailing.as_posted()
+  claim posted.thickness == paper + envelope_thickness
+  claim posted.long == mailing.long and posted.short == mailing.short
+  claim posted.weight == mailing.flyers_weight + mailing.envelope_weight
 }
 
 // A square meter is 10^18 square nanometers, and a weight is in tenths of a gram.
