@@ -6,7 +6,7 @@ A calculator for folded flyers and menus. It narrows the panels that tuck inside
 2. Read the folds, safe text areas and bleed from the two faces. Download either face as a true-size SVG template, or copy the measurements for your printer.
 3. See it end on in its envelope, with its weight and its postage band.
 
-A length can be typed as `8.5`, `8 1/2` or `210 mm`, and is taken at Enter or when you leave the field. The panels and the envelope's verdict use it as the field then shows it, to 0.01 mm or 0.0001 in, while the weight and the postage band use the sheet's and envelope's sizes as typed. The browser keeps your design, and Copy link shares it.
+A length can be typed as `8.5`, `8 1/2` or `210 mm`, and is taken at Enter or when you leave the field. The panels and the envelope's verdict use it as the field then shows it, to 0.01 mm or 0.0001 in, while the weight and the postage band use the sheet's and envelope's sizes as typed. The paper's thickness is always used as typed, and is shown to 0.001 mm or 0.0001 in. The browser keeps your design, and Copy link shares it.
 
 It's written in Stet, whose pages are experimental, and it has only been tried in Chromium.
 
@@ -36,7 +36,7 @@ These are proved for every design, in site/src/rules.
 | Panels that don't tuck in are equal, to within 0.01 mm or 0.0001 in. | `Layout` |
 | A gate's flaps match, and each stops at least the allowance short of the middle. | `Layout` |
 | A sheet that's at least 30 times as wide as the allowance plus the rounding step can always be divided. | `divide`, `work_out` |
-| The sheet's size and thickness, the allowance, bleed, safe margin and clearance are the entered ones, to the nearest 0.01 mm or 0.0001 in. | `Design.enter`, `Design.ticks`, `work_out`, `pack` |
+| The sheet's size, the allowance, bleed, safe margin and clearance are the entered ones, to the nearest 0.01 mm or 0.0001 in. | `Design.enter`, `Design.ticks`, `work_out`, `pack` |
 
 | Once it's folded | Claims |
 |-|-|
@@ -56,6 +56,8 @@ These are proved for every design, in site/src/rules.
 | The envelope that's tried is the one that was chosen or typed. | `pack` |
 | It passes if, and only if, there's clearance in both directions, with the thickness of all the flyers counted. When it passes, every panel has that clearance. | `pack`, `try_fit` |
 | "Smallest that fits" passes whenever one of the unit's sizes would, and no smaller one of them does. If none would, it's the largest. | `pack`, `smallest_for` |
+| The thickness that's counted is that of every layer, as it was typed. For the envelope, only the total is rounded, and upward. | `pack`, `never_understates` |
+| What's looked up for postage is the envelope's size, with the whole thickness and weight. | `never_understates` |
 | The flyers' and the envelope's weights are never rounded down. | `pack` |
 | A letter that's given a band is within that band's largest size and weight. | `Carrier.band_for` |
 
@@ -70,7 +72,7 @@ These are proved for every design, in site/src/rules.
 
 - The order of each style's layers, and which way each crease bends. The tests fold every style geometrically, on every standard sheet and on generated designs. On the standard sheets, they also check that no panel passes through another on the way.
 - That panels are rounded to the ruler, and give up little more than they have to.
-- That a weight isn't too high, that the right size and weight are looked up for postage, and that the band is the cheapest that takes them. Each carrier's size and weight limits are tried from both sides.
+- That a weight isn't too high, and that the band is the cheapest that takes them. Each carrier's size and weight limits are tried from both sides.
 - The standard sizes, the usual margins, reading and writing lengths, which panels are named as covers, and the warnings.
 - All that the page shows, draws, saves, shares and exports. Page tests compare its figures with ones that were worked out by hand.
 

@@ -1,15 +1,16 @@
 // The job in plain words, to paste into a message to a printer.
+import ../rules/design { Design }
 import ../rules/faces { Face, creases, spans }
 import ../rules/plan { Plan }
 
-pub fn write(plan: Plan, grammage: Int) -> Text {
+pub fn write(design: Design, plan: Plan) -> Text {
   (unit, layout, artwork) = (plan.unit, plan.layout, plan.bleed_area())
   var lines: List<Text> = [
     layout.fold.title(),
     "Trimmed sheet: {unit.show_size(layout.sheet, plan.height)}",
     "With {unit.show(plan.bleed)} bleed: {unit.show_size(artwork.width, artwork.height)}",
     "Folded: {unit.show_size(layout.widest(), plan.height)}",
-    "Paper: {grammage} gsm, {unit.show(plan.thickness)} thick",
+    "Paper: {design.grammage} gsm, {unit.thickness_number(design.thickness)} {unit.symbol} thick",
   ]
   if layout.fold.has_tucks() {
     lines.push("Tuck allowance: at least {unit.show(layout.allowance)}")

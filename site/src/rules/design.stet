@@ -54,6 +54,11 @@ pub fn Measure.limits(self, unit: Unit) -> (Int, Int) {
   (@least.ceil_div(unit.tick), @most / unit.tick)
 }
 
+// A length as this measure's field shows it.
+pub fn Measure.number(self, unit: Unit, length: Nanometers) -> Text {
+  if self == :thickness { unit.thickness_number(length) } else { unit.number(unit.ticks(length)) }
+}
+
 pub fn Design.entered(self, measure: Measure) -> Nanometers? {
   match measure {
     :width => @width
@@ -88,7 +93,7 @@ pub fn Design.suggested_allowance(self) -> Nanometers {
   (millimeter + 3 * @thickness).ceil_div(mark) * mark
 }
 
-// The length in use, just as its field shows it.
+// The length in use, in ticks of the design's unit.
 pub fn Design.ticks(self, measure: Measure) -> Ticks {
   // What's entered always wins over the usual figure, and is taken to the nearest tick.
   claim if @entered(measure) is some(length) {

@@ -3,6 +3,7 @@
 // A design keeps its lengths in nanometers, so that switching units never makes them drift. It's
 // worked out in ticks, where a tick is the last digit that the page shows: 0.01 mm or 0.0001 in.
 // Nothing is rounded on its way to the screen, so figures that add up here add up there too.
+// The paper's thickness stays in nanometers, since its error would be repeated in every layer.
 import json { Json }
 
 pub const millimeter = 1_000_000
@@ -27,10 +28,21 @@ pub fn Unit.ticks(self, length: Nanometers) -> Ticks {
 }
 
 // Writes every digit of a length, without trailing zeros.
-pub fn Unit.number(self, ticks: Int) -> Text {
-  sign = if ticks < 0 { "−" } else { "" }
-  whole = ticks.abs() / @ticks_in_one
-  var decimals = (ticks.abs() % @ticks_in_one).zero_pad(@places)
+pub fn Unit.number(self, ticks: Int) -> Text { with_point(ticks, @places) }
+
+// Paper is sold by the micron, so in millimeters its thickness gets a third decimal.
+pub fn Unit.thickness_number(self, thickness: Nanometers) -> Text {
+  match self {
+    :millimeters => with_point((thickness + 500) / 1000, 3)
+    :inches => @number(@ticks(thickness))
+  }
+}
+
+fn with_point(digits: Int, places: Int) -> Text {
+  sign = if digits < 0 { "−" } else { "" }
+  one = 10.pow(places)
+  whole = digits.abs() / one
+  var decimals = (digits.abs() % one).zero_pad(places)
   while decimals.ends_with("0") { decimals.truncate(decimals.size - 1) }
   if decimals.is_empty() { "{sign}{whole}" } else { "{sign}{whole}.{decimals}" }
 }

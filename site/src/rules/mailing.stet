@@ -20,17 +20,18 @@ pub data Mailing {
   long: Side,
   short: Side,
   copies: Copies,
+  // This is exact, in nanometers. The piece's thickness is rounded up from it.
+  flyers_thickness: Size,
   piece: Piece,
   clearance: Ticks,
   fit: Fit,
-  flyers_weight: Int,
-  envelope_weight: Int,
+  flyers_weight: Size,
+  envelope_weight: Size,
 }
 
 pub fn pack(design: Design, plan: Plan) -> Mailing {
   // The harm to rule out: buying envelopes that passed, and finding that some panel won't go in.
-  spec needed =
-    plan.thickness * plan.layout.fold.layers() * design.copies + design.ticks(:clearance)
+  spec needed = result.piece.thickness + design.ticks(:clearance)
   claim if result.fit.passes() {
     plan.height + needed <= result.fit.along.room
       and every width in plan.layout.widths { width + needed <= result.fit.across.room }
@@ -54,7 +55,8 @@ pub fn pack(design: Design, plan: Plan) -> Mailing {
   // What it tries there is all of the flyers, folded and stacked.
   claim result.unit == plan.unit and result.copies == design.copies
   claim result.piece.width == plan.layout.widest() and result.piece.height == plan.height
-  claim result.piece.thickness == plan.thickness * plan.layout.fold.layers() * design.copies
+  claim result.flyers_thickness == design.thickness * plan.layout.fold.layers() * design.copies
+  claim 0 <= result.piece.thickness * plan.unit.tick - result.flyers_thickness < plan.unit.tick
 
   // That envelope passes if, and only if, they have clearance in both directions.
   claim result.fit.passes()
@@ -73,10 +75,11 @@ pub fn pack(design: Design, plan: Plan) -> Mailing {
   claim is_not_under(result.envelope_weight, result.long * result.short, envelope_grammage)
 
   (unit, clearance) = (plan.unit, design.ticks(:clearance))
+  flyers_thickness = design.thickness * plan.layout.fold.layers() * design.copies
   piece = Piece {
     width: plan.layout.widest(),
     height: plan.height,
-    thickness: plan.thickness * plan.layout.fold.layers() * design.copies,
+    thickness: flyers_thickness.ceil_div(unit.tick),
   }
 
   chosen: Envelope? = match design.envelope {
@@ -93,6 +96,7 @@ pub fn pack(design: Design, plan: Plan) -> Mailing {
     long,
     short,
     copies: design.copies,
+    flyers_thickness,
     piece,
     clearance,
     fit: try_fit(piece, unit.ticks(long), unit.ticks(short), clearance),
@@ -183,7 +187,7 @@ pub fn Mailing.envelope_name(self) -> Str { @envelope?.label else "Custom" }
 pub fn Mailing.weight(self) -> Int { @flyers_weight + @envelope_weight }
 
 pub fn Mailing.as_posted(self) -> Item {
-  thickness = @piece.thickness * @unit.tick + envelope_thickness
+  thickness = @flyers_thickness + envelope_thickness
   Item { long: @long, short: @short, thickness, weight: @weight() }
 }
 

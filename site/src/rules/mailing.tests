@@ -70,8 +70,8 @@ test "what's posted is the envelope's size, with its own paper's thickness and w
   expect mailing_of(Design { copies: 2 }).as_posted()
     == Item { long: 220_000_000, short: 110_000_000, thickness: 1_230_000, weight: 239 }
 
-  // In inches, each of the six layers is 0.0051 in.
-  expect mailing_of(Design { copies: 2, unit: :inches }).as_posted().thickness == 1_227_240
+  // The unit doesn't change what's in the envelope.
+  expect mailing_of(Design { copies: 2, unit: :inches }).as_posted().thickness == 1_230_000
 }
 
 test "the largest and heaviest mailing can be weighed" {

@@ -4,14 +4,7 @@ import ./faces { Span }
 import ./layout { Layout, divide }
 import ./length { Ticks, Unit }
 
-pub data Plan {
-  unit: Unit,
-  layout: Layout,
-  height: Ticks,
-  thickness: Ticks,
-  bleed: Ticks,
-  safe_margin: Ticks,
-}
+pub data Plan { unit: Unit, layout: Layout, height: Ticks, bleed: Ticks, safe_margin: Ticks }
 
 // Returns none if the sheet is too narrow for its panels and their allowances.
 pub fn work_out(design: Design) -> Plan? {
@@ -20,7 +13,6 @@ pub fn work_out(design: Design) -> Plan? {
       and plan.layout.sheet == design.ticks(:width)
       and plan.layout.allowance == design.ticks(:allowance)
       and plan.height == design.ticks(:height)
-      and plan.thickness == design.ticks(:thickness)
       and plan.bleed == design.ticks(:bleed)
       and plan.safe_margin == design.ticks(:safe_margin)
       and plan.unit == design.unit
@@ -39,7 +31,6 @@ pub fn work_out(design: Design) -> Plan? {
     unit: design.unit,
     layout: try divide(design.fold, design.ticks(:width), design.ticks(:allowance), step),
     height: design.ticks(:height),
-    thickness: design.ticks(:thickness),
     bleed: design.ticks(:bleed),
     safe_margin: design.ticks(:safe_margin),
   }

@@ -22,10 +22,7 @@ pub view Exports(plan: Plan) {
     }
     <button
       class="primary"
-      on.click={toolbar.copy_text(
-        job_ticket.write(plan, state.current.grammage),
-        "Measurements copied.",
-      )}
+      on.click={toolbar.copy_text(job_ticket.write(state.current, plan), "Measurements copied.")}
     >
       <Icon name={icons.clipboard_list}/>
       "Copy for your printer"

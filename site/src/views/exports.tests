@@ -34,6 +34,18 @@ test "the printer is told which paper was chosen" {
   expect note.contains("Paper: 350 gsm, 0.42 mm thick\nTuck allowance: at least 2.5 mm\n")
 }
 
+test "a thickness is shown and passed on to the micron" {
+  tab = open_tab("/")
+  enter(tab, "Thickness", "0.0041 in")
+  expect tab.value("Thickness") == "0.104"
+  tab.click("Copy for your printer")
+  expect tab.copied()?.contains("Paper: 150 gsm, 0.104 mm thick\n") == true
+  tab.click("in")
+  expect tab.value("Thickness") == "0.0041"
+  tab.click("Copy for your printer")
+  expect tab.copied()?.contains("Paper: 150 gsm, 0.0041 in thick\n") == true
+}
+
 test "each template is at true size, with its own face's folds" {
   tab = open_tab("/")
   tab.click("Outside template (SVG)")

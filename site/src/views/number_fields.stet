@@ -1,14 +1,8 @@
 // Fields for numbers. Each takes its entry at Enter or when the focus leaves. An entry that's
 // refused is quoted below the field, which goes back to the figure that's in use.
 import ../rules/design { Measure }
-import ../rules/length { Nanometers }
 import ../rules/paper { Grammage }
 import ../state
-
-fn as_number(length: Nanometers) -> Text {
-  unit = state.current.unit
-  unit.number(unit.ticks(length))
-}
 
 pub view LengthField(measure: Measure) {
   var refused: Text? = none
@@ -27,8 +21,10 @@ pub view LengthField(measure: Measure) {
   <Field
     label={measure.label}
     symbol={@unit.symbol}
-    figure={state.current.entered(measure).map(length => as_number(length)) else ""}
-    placeholder={state.current.usual(measure).map(length => "{as_number(length)} (auto)") else ""}
+    figure={state.current.entered(measure).map(it => measure.number(@unit, it)) else ""}
+    placeholder={
+      state.current.usual(measure).map(it => "{measure.number(@unit, it)} (auto)") else ""
+    }
     range="{@unit.number(@limits.0)} to {@unit.show(@limits.1)}"
     refused={edit @refused}
     on.enter={enter(value)}
