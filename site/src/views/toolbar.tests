@@ -1,4 +1,4 @@
-import test_tabs { css, open_tab }
+import test_tabs { BrowserTab, css, open_tab, wait }
 
 import ./settings { enter, inside_widths }
 
@@ -37,6 +37,31 @@ test "a link opens the same design elsewhere, and edits there outlast a reload" 
   friend.click("Half")
   friend.reload()
   expect inside_widths(friend) == ["5.5", "5.5"]
+}
+
+// In these tests, a design is known by its width in millimeters.
+fn link_to(width: Int) -> Text { "/?design=%7B%22width%22:{width}000000%7D" }
+
+fn is_kept(tab: BrowserTab, width: Str) -> Bool {
+  texts = tab.stored_keys(:local).filter_map(name => tab.stored(:local, name))
+  texts.any(text => text.contains("\"width\":{width}000000,"))
+}
+
+test "a link that's opened in another tab doesn't erase the design that was there" {
+  tab = open_tab("/")
+  enter(tab, "Width", "301")
+  other = open_tab(link_to(400))
+  wait(1m)
+  expect other.value("Width") == "400" and is_kept(tab, "301")
+}
+
+test "Undo doesn't erase what was made since" {
+  tab = open_tab("/")
+  enter(tab, "Width", "301")
+  tab.click("Start over")
+  enter(tab, "Width", "302")
+  tab.click("Undo")
+  expect tab.value("Width") == "301" and is_kept(tab, "302")
 }
 
 test "a damaged link leaves the saved design alone" {
