@@ -64,6 +64,36 @@ test "Undo doesn't erase what was made since" {
   expect tab.value("Width") == "301" and is_kept(tab, "302")
 }
 
+type Move = change_width | open_link | start_over | undo | reload | pause | switch_tabs
+type Session = List<Move> where it.size <= 8
+
+test "whatever's done in two tabs, a design is kept until it's edited" (moves: Session) {
+  set_time_limit(120s)
+  var tab = open_tab("/"), other = open_tab("/")
+  var made = List<Text>()
+  for i, move in moves {
+    match move {
+      :change_width => {
+        edited = tab.value("Width")
+        made.retain(width => width != edited)
+        made.push("{300 + i}")
+        enter(tab, "Width", "{300 + i}")
+      }
+      :open_link => tab.visit(link_to(400 + i))
+      :start_over => if tab.is_enabled("Start over") { tab.click("Start over") }
+      :undo => if tab.is_visible("Undo") {
+        tab.press("f8")
+        tab.press("enter")
+      }
+      :reload => tab.reload()
+      :pause => wait(1m)
+      :switch_tabs => (tab, other) = (other, tab)
+    }
+
+    expect made.all(width => is_kept(tab, width))
+  }
+}
+
 test "a damaged link leaves the saved design alone" {
   tab = open_tab("/")
   tab.click("Half")
