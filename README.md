@@ -6,7 +6,9 @@ A calculator for folded flyers and menus. It narrows the panels that tuck inside
 2. Read the folds, safe text areas and bleed from the two faces. Download either face as a true-size SVG template, or copy the measurements for your printer.
 3. See it end on in its envelope, with its weight and its postage band.
 
-A length can be typed as `8.5`, `8 1/2` or `210 mm`, and is taken at Enter or when you leave the field. The panels and the envelope's verdict use it as the field then shows it, to 0.01 mm or 0.0001 in, while the weight and the postage band use the sheet's and envelope's sizes as typed. The paper's thickness is always used as typed, and is shown to 0.001 mm or 0.0001 in. The browser keeps your design, and Copy link shares it.
+A length can be typed as `8.5`, `8 1/2` or `210 mm`, and is taken at Enter or when you leave the field. The panels and the envelope's verdict use it as the field then shows it, to 0.01 mm or 0.0001 in, while the weight and the postage band use the sheet's and envelope's sizes as typed. The paper's thickness is always used as typed, and is shown to 0.001 mm or 0.0001 in.
+
+The browser keeps your design, and Copy link shares it. A design that's replaced by a link, by Start over or by Undo is kept under Earlier designs.
 
 It's written in Stet, whose pages are experimental, and it has only been tried in Chromium.
 
@@ -23,6 +25,7 @@ It's written in Stet, whose pages are experimental, and it has only been tried i
 - **Front and back.** The front is the outside, with the cover. Folds run along the sheet's height, and it's turned over from left to right.
 - **Units.** Choosing a standard sheet changes to the unit that it's sold in. Blank margins take that unit's usual figures.
 - **"Smallest that fits"** goes by area, and picks from ISO envelopes for millimeters and US ones for inches. If none of those fits, it shows the largest failing. So in inches a 12 in tall flyer fails in a US 9 × 12, though the list shows that a C4 would fit.
+- **One design at a time.** Every tab shows the same one, and a tab says so if another replaces it. Earlier designs has no limit, and nothing is removed from it.
 - **Weights are estimates,** rounded up, for an envelope of 90 gsm paper. The paper thicknesses are typical ones. The domestic bands for Royal Mail, USPS and Deutsche Post haven't been checked against those carriers' current guides, and no prices are given.
 
 ## The rules that it keeps
@@ -61,6 +64,10 @@ These are proved for every design, in site/src/rules.
 | The flyers' and the envelope's weights are never rounded down. | `pack` |
 | A letter that's given a band is within that band's largest size and weight. | `Carrier.band_for` |
 
+| Saved work | Claims |
+|-|-|
+| A design that's put in the list of earlier ones stays in it. Putting each replaced design there, and saving the list, are only tested. | `EarlierDesigns`, `EarlierDesigns.keep` |
+
 ### Where the proofs stop
 
 - They end at the figures. Passing a field's value in, and showing the answer, are only tested.
@@ -85,7 +92,7 @@ The printout and dark mode have only been looked at, and the templates haven't b
 | rules/ | The measurements, in whole numbers, with their claims. folded.stet has only proofs, of where the folded panels land |
 | geometry/ | The shape of the sheet as it folds, for the model and the end views |
 | export/ | The SVG templates and the note for the printer |
-| state.stet | The saved design |
+| state.stet | The saved design, and the earlier ones |
 | app.stet, views/ | The page |
 
-It uses Stet's look, data table, zoomable frame, toasts and icons. It leaves out widgets/tabs, since the two faces are meant to be compared side by side; widgets/tooltips, since every control has a label that shows; and extra/undo, since only Start over and opening a link replace a whole design, and their toasts offer it back.
+It uses Stet's look, data table, zoomable frame, menus, toasts and icons. It leaves out widgets/tabs, since the two faces are meant to be compared side by side; widgets/tooltips, since every control has a label that shows; and extra/undo, since a replaced design has to outlast a reload, and any other change is to a field or two.

@@ -40,6 +40,7 @@ html, body { background: var(--desk); font-variant-numeric: tabular-nums }
 }
 
 .masthead h1 { font-size: 1.75rem }
+[role="menuitem"] { padding-block: 0.4rem; white-space: normal }
 
 .workbench {
   display: grid;

@@ -23,6 +23,10 @@ test "the page opens on an A4 letter fold" {
 test "it fits a phone" {
   tab = open_tab("/")
   tab.resize(340, 700)
+  tab.click("Gate")
+  tab.click("Start over")
+  tab.click("Dismiss")
+  expect tab.is_visible("Earlier designs")
   tab.click("Zigzag")
   tab.click("8 panels")
   tab.type("Envelope size", "My own size")

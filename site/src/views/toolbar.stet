@@ -1,8 +1,9 @@
-// Starting over, printing, and passing a design on as a link.
+// Starting over, going back to an earlier design, printing, and passing a design on as a link.
 import browser
 import icons { Icon }
 import json
 import router
+import widgets/menus
 import widgets/toasts
 
 import ../rules/design { Design }
@@ -48,5 +49,22 @@ pub view Toolbar() {
       <Icon name={icons.rotate_ccw}/>
       "Start over"
     </button>
+    if not state.earlier.is_empty() { <EarlierMenu/> }
   </div>
+}
+
+fn summary(design: Design) -> Text {
+  size = design.unit.show_size(design.ticks(:width), design.ticks(:height))
+  "{design.fold.title()}, {size}, {design.grammage} gsm"
+}
+
+view EarlierMenu() {
+  <menus.Menu class="ghost">
+    view label() { <Icon name={icons.history}/>"Earlier designs" }
+    for i, design in state.earlier key i {
+      <menus.MenuItem on.click={state.replace_design(design, "Went back to an earlier design.")}>
+        {summary(design)}
+      </menus.MenuItem>
+    }
+  </menus.Menu>
 }

@@ -1,4 +1,4 @@
-import test_tabs { BrowserTab, css, open_tab, wait }
+import test_tabs { BrowserTab, css, open_tab, role, wait }
 
 import ./settings { enter, inside_widths }
 
@@ -62,6 +62,45 @@ test "Undo doesn't erase what was made since" {
   enter(tab, "Width", "302")
   tab.click("Undo")
   expect tab.value("Width") == "301" and is_kept(tab, "302")
+}
+
+test "a design can be brought back long after starting over" {
+  tab = open_tab("/")
+  enter(tab, "Width", "301")
+  tab.click("Start over")
+  tab.reload()
+  tab.click("Earlier designs")
+  tab.click("Roll fold, 3 panels, 301 × 210 mm, 150 gsm")
+  expect tab.value("Width") == "301" and not tab.is_visible("Earlier designs")
+}
+
+test "earlier designs are listed once each, latest first, and come back whole" {
+  tab = open_tab("/")
+  tab.click("Gate")
+  enter(tab, "Bleed", "7")
+  expect not tab.is_visible("Earlier designs")
+  for width in [400, 401, 400, 402] { tab.visit(link_to(width)) }
+  tab.reload()
+  tab.press_in("Earlier designs", "enter")
+  expect tab.texts(role(:menuitem)) == [
+    "Roll fold, 3 panels, 400 × 210 mm, 150 gsm",
+    "Roll fold, 3 panels, 401 × 210 mm, 150 gsm",
+    "Gate fold, 3 panels, 297 × 210 mm, 150 gsm",
+  ]
+  tab.press("end")
+  tab.press("enter")
+  expect inside_widths(tab) == ["73.5", "150", "73.5"] and tab.value("Bleed") == "7"
+  expect is_kept(tab, "402")
+}
+
+test "a tab says so when another replaces its design, but not when another edits it" {
+  notice = "Another tab opened a different design, which now shows here too."
+  tab = open_tab(link_to(400))
+  open_tab("/").click("Gate")
+  expect not tab.is_visible(notice)
+  other = open_tab(link_to(401))
+  wait(1h)
+  expect tab.is_visible(notice) and not other.is_visible(notice)
 }
 
 type Move = change_width | open_link | start_over | undo | reload | pause | switch_tabs
