@@ -18,6 +18,14 @@ test "the smallest envelope follows the fold, and a chosen one stays" {
   expect tab.texts(css(".verdict")) == ["C5 fits"]
 }
 
+test "in inches, a flyer that's too tall for any US envelope gets the C4 that takes it" {
+  tab = open_tab("/")
+  tab.click("in")
+  enter(tab, "Height", "12")
+  expect tab.count(css("option", text: "C4, 324 × 229 mm: fits")) == 1
+  expect tab.texts(css(".verdict")) == ["C4 fits"]
+}
+
 test "an envelope that's larger than the flyer still fails without its clearance" {
   tab = open_tab("/")
   tab.type("Envelope size", "My own size")
