@@ -37,6 +37,13 @@ pub fn pack(design: Design, plan: Plan) -> Mailing {
       and every width in plan.layout.widths { width + needed <= result.fit.across.room }
   }
 
+  // The opposite harm: being left with one that doesn't fit, when another in the list does.
+  claim if design.envelope == :smallest and not result.fit.passes() {
+    every size: Envelope {
+      not is_large_enough(size, result.piece, plan.unit, result.clearance)
+    }
+  }
+
   // It tries the envelope that was chosen or typed.
   claim match design.envelope {
     :smallest =>
