@@ -24,7 +24,7 @@ It's written in Stet, whose pages are experimental, and it has only been tried i
 - **Clearance** is the total in each direction, and not for each side. It's 3 mm or 1/8 in unless you enter another, after the thickness of the contents is taken off. The flyer may go in either way round.
 - **Front and back.** The front is the outside, with the cover. Folds run along the sheet's height, and it's turned over from left to right.
 - **Units.** Choosing a standard sheet changes to the unit that it's sold in. Blank margins take that unit's usual figures.
-- **"Smallest that fits"** goes by area, and picks from ISO envelopes for millimeters and US ones for inches. If none of those fits, it shows the largest failing. So in inches a 12 in tall flyer fails in a US 9 × 12, though the list shows that a C4 would fit.
+- **"Smallest that fits"** goes by area, and picks from ISO envelopes for millimeters and US ones for inches. If none of those fits, it tries the others, so in inches a 12 in tall flyer gets a C4. If nothing fits, it shows the unit's largest failing.
 - **One design at a time.** Every tab shows the same one, and a tab says so if another replaces it. Earlier designs has no limit, and nothing is removed from it.
 - **Weights are estimates,** rounded up, for an envelope of 90 gsm paper. The paper thicknesses are typical ones. The domestic bands for Royal Mail, USPS and Deutsche Post haven't been checked against those carriers' current guides, and no prices are given.
 
@@ -58,7 +58,7 @@ These are proved for every design, in site/src/rules.
 |-|-|
 | The envelope that's tried is the one that was chosen or typed. | `pack` |
 | It passes if, and only if, there's clearance in both directions, with the thickness of all the flyers counted. When it passes, every panel has that clearance. | `pack`, `try_fit` |
-| "Smallest that fits" passes whenever one of the unit's sizes would, and no smaller one of them does. If none would, it's the largest. | `pack`, `smallest_for` |
+| "Smallest that fits" passes whenever any listed size would. It's the smallest of the unit's own sizes that passes, or else the smallest of the others. If none would pass, it's the unit's largest. | `pack`, `smallest_for` |
 | The thickness that's counted is that of every layer, as it was typed. For the envelope, only the total is rounded, and upward. | `pack`, `never_understates` |
 | What's looked up for postage is the envelope's size, with the whole thickness and weight. | `never_understates` |
 | The flyers' and the envelope's weights are never rounded down. | `pack` |

@@ -167,17 +167,20 @@ pub fn fit_in(size: Envelope, piece: Piece, unit: Unit, clearance: Ticks) -> Fit
   try_fit(piece, unit.ticks(size.long), unit.ticks(size.short), clearance)
 }
 
-// Among this unit's sizes, `chosen` passes if any does, and none with a smaller area passes. If
-// none passes, it's the largest, so that the page can show how far off that is.
+// The unit's own sizes are the easier to buy, so they come first. After that, smaller is better.
+spec fn is_as_good(one: Envelope, other: Envelope, unit: Unit) -> Bool {
+  if one.unit == other.unit { area(one) <= area(other) } else { one.unit == unit }
+}
+
+// `chosen` passes if any size does, and no better one passes. If none passes, it's the unit's
+// largest, so that the page can show how far off that is.
 spec fn is_best(chosen: Envelope, piece: Piece, unit: Unit, clearance: Int) -> Bool {
   passes = is_large_enough(chosen, piece, unit, clearance)
-  chosen.unit == unit and every other: Envelope {
-    if other.unit == unit {
-      if is_large_enough(other, piece, unit, clearance) {
-        passes and area(chosen) <= area(other)
-      } else {
-        passes or area(chosen) >= area(other)
-      }
+  every other: Envelope {
+    if is_large_enough(other, piece, unit, clearance) {
+      passes and is_as_good(chosen, other, unit)
+    } else if not passes {
+      chosen.unit == unit and (other.unit != unit or area(chosen) >= area(other))
     }
   }
 }
@@ -185,9 +188,25 @@ spec fn is_best(chosen: Envelope, piece: Piece, unit: Unit, clearance: Int) -> B
 fn smallest_for(piece: Piece, unit: Unit, clearance: Ticks) -> Envelope {
   claim is_best(result, piece, unit, clearance)
 
-  sizes = envelopes_in(unit)
-  sizes.first_where(size => fit_in(size, piece, unit, clearance).passes())
-    else sizes[sizes.size - 1]
+  own = envelopes_in(unit)
+  other_unit = if unit == :inches { Unit.millimeters } else { Unit.inches }
+  smallest_sold_in(unit, piece, unit, clearance)
+    else smallest_sold_in(other_unit, piece, unit, clearance)
+    else own[own.size - 1]
+}
+
+fn smallest_sold_in(sold_in: Unit, piece: Piece, unit: Unit, clearance: Ticks) -> Envelope? {
+  claim if result is some(size) {
+    size.unit == sold_in and is_large_enough(size, piece, unit, clearance)
+  }
+
+  claim every other: Envelope {
+    if other.unit == sold_in and is_large_enough(other, piece, unit, clearance) {
+      result is some(size) and area(size) <= area(other)
+    }
+  }
+
+  envelopes_in(sold_in).first_where(size => fit_in(size, piece, unit, clearance).passes())
 }
 
 pub fn Mailing.envelope_name(self) -> Str { @envelope?.label else "Custom" }

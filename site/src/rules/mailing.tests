@@ -40,11 +40,16 @@ test "each size is picked for the largest piece that it takes" {
   expect smallest_for(piece, size.unit, 300) == size
 }
 
-test "only the unit's own sizes are picked, even if one of the others would fit" {
+test "the other unit's sizes are picked only if none of the unit's own fits" {
   metric = Design { height: 305_000_000 }
   expect mailing_of(metric).envelope == Envelope.c4 and mailing_of(metric).fit.passes()
   imperial = mailing_of(Design { ..metric, unit: :inches })
-  expect imperial.envelope == Envelope.us_9_by_12 and not imperial.fit.passes()
+  expect imperial.envelope == Envelope.c4 and imperial.fit.passes()
+
+  // A DL would take this one too, and is smaller.
+  expect mailing_of(Design { unit: :inches }).envelope == Envelope.us_10
+  too_tall = mailing_of(Design { unit: :inches, height: 400_000_000 })
+  expect too_tall.envelope == Envelope.us_9_by_12 and not too_tall.fit.passes()
 }
 
 test "a chosen envelope is the one that's tried, whatever the unit and the custom size" {
