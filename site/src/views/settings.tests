@@ -105,3 +105,12 @@ test "a sheet that's too narrow for its fold says so, in place of any figures" {
   tab.click("3 panels")
   expect inside_widths(tab) == ["37", "37", "26"]
 }
+
+test "a sheet with no room for rounding is divided without it" {
+  tab = open_tab("/")
+  tab.click("6 panels")
+  enter(tab, "Width", "148")
+  enter(tab, "Tuck allowance", "10.2")
+  expect tab.is_checked("Round panels to 0.5 mm where possible")
+  expect inside_widths(tab) == ["41.67", "41.67", "31.47", "21.27", "11.06", "0.86"]
+}
