@@ -36,6 +36,15 @@ pub fn work_out(design: Design) -> Plan? {
   }
 }
 
+// A design isn't refused if its sheet can be divided in any way that keeps the rules. That leaves
+// out a panel of a single tick, which may be spent on making the two covers equal.
+pub proof fn divides_if_possible(design: Design, possible: Layout) {
+  require possible.fold == design.fold and possible.sheet == design.ticks(:width)
+  require possible.allowance == design.ticks(:allowance)
+  require every width in possible.widths { width >= 2 }
+  claim work_out(design) is not none
+}
+
 // A rectangle on a face, measured from the top left corner of the trimmed sheet.
 pub data Area { left: Int, top: Int, width: Int, height: Int }
 
