@@ -38,7 +38,7 @@ These are proved for every design, in site/src/rules.
 | A panel that tucks inside another is narrower by at least the allowance, which is never zero. | `Layout`, `work_out` |
 | Panels that don't tuck in are equal, to within 0.01 mm or 0.0001 in. | `Layout` |
 | A gate's flaps match, and each stops at least the allowance short of the middle. | `Layout` |
-| A sheet that's at least 30 times as wide as the allowance plus the rounding step can always be divided. | `divide`, `work_out` |
+| A sheet that's at least 30 times as wide as the allowance plus the rounding step can always be divided. So can a narrower one, if these rules can be kept with no panel under 0.02 mm or 0.0002 in. | `divide`, `work_out`, `divides_if_possible` |
 | The sheet's size, the allowance, bleed, safe margin and clearance are the entered ones, to the nearest 0.01 mm or 0.0001 in. | `Design.enter`, `Design.ticks`, `work_out`, `pack` |
 
 | Once it's folded | Claims |
@@ -73,7 +73,7 @@ These are proved for every design, in site/src/rules.
 - They end at the figures. Passing a field's value in, and showing the answer, are only tested.
 - They fold ideal paper, whose creases take up no width. Only the allowance and the clearance make room for a real bend.
 - They take the order and number of each style's layers as given, along with the tables of sheets, papers, envelopes and bands, and the usual figures for blank fields. The tests' figures for those tables haven't been checked against published ones.
-- Most claims are about calls that return, and overflows and indexes that aren't proved safe are checked at run time. `Fold.tucks_inside` and `Fold.depth`, on which the tuck rules rest, are proved to return, and `stet prove` lists no function as assumed.
+- Most claims are about calls that return, and overflows and indexes that aren't proved safe are checked at run time. `work_out` is proved to return, as are `Fold.tucks_inside` and `Fold.depth`, on which the tuck rules rest. `stet prove` lists no function as assumed.
 
 ### Only tested
 

@@ -40,6 +40,26 @@ spec fn never_widens(widths: [Int], from: Int) -> Bool {
   every panel in 1..widths.size { panel <= from or widths[panel] <= widths[panel - 1] }
 }
 
+// The sheet that would leave the innermost panel two ticks wide. Each other panel is wider by an
+// allowance for each level that it's farther out, as in 2 + 2 + 1 for a roll of four.
+spec fn narrowest_sheet(fold: Fold, allowance: Int) -> Int {
+  2 * fold.panels + match fold.style {
+    :half | :zigzag => 0
+    :gate | :parallel | :wrapped => 2 * allowance
+    :roll => match fold.panels {
+      3 => 2 * allowance
+      4 => 5 * allowance
+      5 => 9 * allowance
+      else => 14 * allowance
+    }
+  }
+}
+
+pub proof fn none_is_narrower(layout: Layout) {
+  require every width in layout.widths { width >= 2 }
+  claim layout.sheet >= narrowest_sheet(layout.fold, layout.allowance)
+}
+
 // Where panels tuck in, they're made whole multiples of `step` as far as the sheet allows. Returns
 // none if the allowances would leave nothing of some panel.
 pub fn divide(fold: Fold, sheet: Ticks, allowance: Ticks, step: Step) -> Layout? {
@@ -48,7 +68,12 @@ pub fn divide(fold: Fold, sheet: Ticks, allowance: Ticks, step: Step) -> Layout?
   }
 
   claim if sheet >= 30 * (allowance + step) { result is not none }
+  claim if sheet >= narrowest_sheet(fold, allowance) { result is not none }
 
+  divide_in_steps(fold, sheet, allowance, step) else divide_in_steps(fold, sheet, allowance, 1)
+}
+
+fn divide_in_steps(fold: Fold, sheet: Ticks, allowance: Ticks, step: Step) -> Layout? {
   widths = match fold.style {
     :half | :zigzag => share_evenly(sheet, fold.panels)
     :gate => gate_widths(fold, sheet, allowance, step)
@@ -86,6 +111,10 @@ fn stepped_widths(fold: Fold, sheet: Ticks, allowance: Ticks, step: Step) -> Lis
     every width in result { width > 0 }
   }
 
+  claim if step == 1 and sheet >= narrowest_sheet(fold, allowance) {
+    every width in result { width > 0 }
+  }
+
   sheet_steps = sheet.ceil_div(step)
   in_steps = nested_widths(fold, sheet_steps, allowance.ceil_div(step))
   var widths = in_steps.map(steps => steps * step)
@@ -99,7 +128,7 @@ fn nested_widths(fold: Fold, sheet: Ticks, allowance: Ticks) -> List<Int> {
   claim result.size == fold.panels and result.sum() == sheet
   claim tucks_are_narrower(fold, result, allowance)
   claim result[0] == result[1] and never_widens(result, 0)
-  claim if sheet >= 30 * allowance and sheet >= 30 {
+  claim if sheet >= narrowest_sheet(fold, allowance) {
     every width in result { width > 0 }
   }
 

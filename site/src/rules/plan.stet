@@ -1,7 +1,7 @@
 // A design, worked out in ticks of its unit. Every figure and drawing comes from one of these.
 import ./design { Design }
 import ./faces { Span }
-import ./layout { Layout, divide }
+import ./layout { Layout, divide, none_is_narrower }
 import ./length { Ticks, Unit }
 
 pub data Plan { unit: Unit, layout: Layout, height: Ticks, bleed: Ticks, safe_margin: Ticks }
@@ -26,6 +26,8 @@ pub fn work_out(design: Design) -> Plan? {
     result is not none
   }
 
+  claim never panics
+
   step = if design.rounds_to_ruler { design.unit.ruler_mark } else { 1 }
   Plan {
     unit: design.unit,
@@ -43,6 +45,8 @@ pub proof fn divides_if_possible(design: Design, possible: Layout) {
   require possible.allowance == design.ticks(:allowance)
   require every width in possible.widths { width >= 2 }
   claim work_out(design) is not none
+
+  none_is_narrower(possible)
 }
 
 // A rectangle on a face, measured from the top left corner of the trimmed sheet.
