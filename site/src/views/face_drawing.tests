@@ -19,3 +19,26 @@ test "a face that's zoomed in is printed whole" {
   tab.set_printing(true)
   expect shows_whole(tab, :outside)
 }
+
+// Where each figure is on the paper, measured from the title.
+fn printed_places(tab: BrowserTab) -> List<Text> {
+  tab.set_printing(true)
+  title = tab.bounding_box(css("h1"))
+  figures = tab.bounding_boxes(css(".face .width, .face .position, .measurements td"))
+  tab.set_printing(false)
+  figures.map(it => "{(it.x - title.x).to_fixed(0)} {(it.y - title.y).to_fixed(0)}")
+}
+
+test "however a face is zoomed and moved, the printout stays the same" {
+  face = each(Face.all)
+  tab = open_tab("/")
+  tab.resize(each(720, 1040), 900)
+  untouched = printed_places(tab)
+  expect untouched.size == 29
+  for key in ["+", "right", "+", "down", "+", "left", "up", "-"] {
+    tab.press_in(css(".{face.name} [tabindex='0']"), key)
+    wait(1s)
+    expect not shows_whole(tab, face)
+    expect printed_places(tab) == untouched
+  }
+}
