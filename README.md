@@ -83,7 +83,7 @@ These are proved for every design, in site/src/rules.
 - The standard sizes, the usual margins, reading and writing lengths, which panels are named as covers, and the warnings.
 - All that the page shows, draws, saves, shares and exports. Page tests compare its figures with ones that were worked out by hand.
 
-The printout and dark mode have only been looked at, and the templates haven't been opened in a design program.
+A test checks that zooming doesn't change the printout. Otherwise it and dark mode have only been looked at, and the templates haven't been opened in a design program.
 
 ## The code
 

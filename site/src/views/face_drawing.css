@@ -10,6 +10,11 @@ svg { display: block; width: 100% }
 /* The zoom buttons go beside the caption, where they can't cover a figure. */
 figure :global(.zoomable-buttons) { inset: auto 0 100% auto; scale: 0.85; transform-origin: 100% 100% }
 
+/* Paper can't be panned, so it gets the whole face. The zoom is an inline style. */
+@media print {
+  figure :global(.zoomable-picture) { scale: none !important; translate: none !important; transition: none }
+}
+
 text { font-size: 15px; text-anchor: middle; fill: var(--foreground) }
 .width, .position { font-weight: 600 }
 .position { fill: var(--crease-text) }

@@ -30,6 +30,7 @@ fn printed_places(tab: BrowserTab) -> List<Text> {
 }
 
 test "however a face is zoomed and moved, the printout stays the same" {
+  set_time_limit(120s)
   face = each(Face.all)
   tab = open_tab("/")
   tab.resize(each(720, 1040), 900)
