@@ -36,9 +36,11 @@ These are proved for every design, in site/src/rules.
 |-|-|
 | The panel widths add up exactly to the trimmed sheet, and each is above zero. | `Layout`, `work_out` |
 | A panel that tucks inside another is narrower by at least the allowance, which is never zero. | `Layout`, `work_out` |
+| An allowance that's left blank is at least 1 mm plus three thicknesses. | `work_out` |
 | Panels that don't tuck in are equal, to within 0.01 mm or 0.0001 in. | `Layout` |
 | A gate's flaps match, and each stops at least the allowance short of the middle. | `Layout` |
 | A sheet that's at least 30 times as wide as the allowance plus the rounding step can always be divided. So can a narrower one, if these rules can be kept with no panel under 0.02 mm or 0.0002 in. | `divide`, `work_out`, `divides_if_possible` |
+| A length is taken if, and only if, it's within its field's limits. | `Design.enter` |
 | The sheet's size, the allowance, bleed, safe margin and clearance are the entered ones, to the nearest 0.01 mm or 0.0001 in. | `Design.enter`, `Design.ticks`, `work_out`, `pack` |
 
 | Once it's folded | Claims |

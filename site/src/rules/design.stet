@@ -109,6 +109,13 @@ pub data OutOfRange {}
 
 // Sets a length, or with none leaves it blank.
 pub fn Design.enter(edit self, measure: Measure, length: Nanometers?) {
+  claim succeeds
+    == if length is some(typed) {
+      measure.least <= typed <= measure.most
+    } else {
+      (old self).usual(measure) is not none
+    }
+
   claim if fails { identical(self, old self) } else { @entered(measure) == length }
   claim every other: Measure {
     other == measure or @entered(other) == (old self).entered(other)

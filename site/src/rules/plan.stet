@@ -2,7 +2,7 @@
 import ./design { Design }
 import ./faces { Span }
 import ./layout { Layout, divide, none_is_narrower }
-import ./length { Ticks, Unit }
+import ./length { Ticks, Unit, millimeter }
 
 pub data Plan { unit: Unit, layout: Layout, height: Ticks, bleed: Ticks, safe_margin: Ticks }
 
@@ -20,6 +20,11 @@ pub fn work_out(design: Design) -> Plan? {
 
   // Nothing that can be entered makes a tucked panel as wide as the one around it.
   claim if result is some(plan) { plan.layout.allowance > 0 }
+
+  // Most people leave the allowance blank, and then it has to make room for their paper.
+  claim if result is some(plan) and design.allowance is none {
+    plan.layout.allowance * design.unit.tick >= millimeter + 3 * design.thickness
+  }
 
   // Refusing every design would keep the claims above.
   claim if design.ticks(:width) >= 30 * (design.ticks(:allowance) + design.unit.ruler_mark) {
