@@ -17,6 +17,13 @@ It's written in Stet, whose pages are experimental, and it has only been tried i
     stet prove          # proves the claims
     stet release        # writes the site to site/dist
 
+## Questions for the owner
+
+- **Can someone check the tables?** The postage bands, envelope sizes and paper thicknesses are from memory, and so is the rule of thumb for the allowance. In particular, does Deutsche Post have a smallest Großbrief and Maxibrief? The page calls a 60 × 55 mm envelope a Großbrief.
+- **Should postage leave room for springy folds?** It counts the paper as pressed flat. Seven A5 five-panel rolls on 150 gsm come to exactly 5 mm, and are called a Royal Mail Letter. There's a caution near a weight limit, but none near a thickness limit.
+- **Should each tab have its own design?** Two links can't be compared side by side, since both tabs show the later one.
+- **Should the unit decide the envelope?** An A4 letter fold gets a DL in millimeters, and a US #10 in inches. The carrier could decide instead, or it could go by area alone.
+
 ## What the brief left open
 
 - **The allowance** is 1 mm plus three thicknesses of paper, rounded up to 0.5 mm or 1/16 in. That's a rule of thumb, so enter your printer's figure if you have one.
@@ -73,15 +80,16 @@ These are proved for every design, in site/src/rules.
 ### Where the proofs stop
 
 - They end at the figures. Passing a field's value in, and showing the answer, are only tested.
+- They take the sheet, the envelope, the allowance and the clearance to the nearest 0.01 mm or 0.0001 in. Against figures with more digits, a clearance can be short by up to 0.015 mm, and an allowance by 0.005 mm.
 - They fold ideal paper, whose creases take up no width. Only the allowance and the clearance make room for a real bend.
-- They take the order and number of each style's layers as given, along with the tables of sheets, papers, envelopes and bands, and the usual figures for blank fields. The tests' figures for those tables haven't been checked against published ones.
+- They take the order and number of each style's layers as given, along with the tables of sheets, papers, envelopes and bands, the weight and thickness of an envelope's paper, and the usual bleed, safe margin and clearance. The tests' figures for those tables haven't been checked against published ones.
 - Most claims are about calls that return, and overflows and indexes that aren't proved safe are checked at run time. `work_out` is proved to return, as are `Fold.tucks_inside` and `Fold.depth`, on which the tuck rules rest. `stet prove` lists no function as assumed.
 
 ### Only tested
 
 - The order of each style's layers, and which way each crease bends. The tests fold every style geometrically, on every standard sheet and on generated designs. On the standard sheets, they also check that no panel passes through another on the way.
 - That panels are rounded to the ruler, and give up little more than they have to.
-- That a weight isn't too high, and that the band is the cheapest that takes them. Each carrier's size and weight limits are tried from both sides.
+- That a weight isn't too high, that a letter gets a band if it can have one, and that it's the cheapest. Each carrier's size and weight limits are tried from both sides.
 - The standard sizes, the usual margins, reading and writing lengths, which panels are named as covers, and the warnings.
 - All that the page shows, draws, saves, shares and exports. Page tests compare its figures with ones that were worked out by hand.
 
