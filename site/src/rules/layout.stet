@@ -55,6 +55,7 @@ spec fn narrowest_sheet(fold: Fold, allowance: Int) -> Int {
   }
 }
 
+// No way of dividing a narrower sheet keeps the rules and gives every panel two ticks.
 pub proof fn none_is_narrower(layout: Layout) {
   require every width in layout.widths { width >= 2 }
   claim layout.sheet >= narrowest_sheet(layout.fold, layout.allowance)

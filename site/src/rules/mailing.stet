@@ -112,7 +112,7 @@ pub fn pack(design: Design, plan: Plan) -> Mailing {
   }
 }
 
-// These harms go by the sizes as they were typed, so no rounding on the way can hide them.
+// These claims go by the paper's thickness as it was typed, so none of it can be rounded away.
 pub proof fn never_understates(design: Design, plan: Plan) {
   require work_out(design) == plan
 
