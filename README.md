@@ -17,19 +17,35 @@ It's written in Stet, whose pages are experimental, and it has only been tried i
     stet prove          # proves the claims
     stet release        # writes the site to site/dist
 
-## Questions for the owner
+## Cross folds
 
-- **Can someone check the tables?** The postage bands, envelope sizes and paper thicknesses are from memory, and so is the rule of thumb for the allowance. In particular, does Deutsche Post have a smallest Großbrief and Maxibrief? The page calls a 60 × 55 mm envelope a Großbrief.
-- **Should postage leave room for springy folds?** It counts the paper as pressed flat. Seven A5 five-panel rolls on 150 gsm come to exactly 5 mm, and are called a Royal Mail Letter. There's a caution near a weight limit, but none near a thickness limit.
-- **Should each tab have its own design?** Two links can't be compared side by side, since both tabs show the later one.
-- **Should the unit decide the envelope?** An A4 letter fold gets a DL in millimeters, and a US #10 in inches. The carrier could decide instead, or it could go by area alone.
+Any style can also be halved from top to bottom, so that an A3 menu goes in a DL. The default is None, which is also how a save or a link from before cross folds opens.
+
+| | Halve first | Halve last |
+|-|-|-|
+| The order | The top half folds down, closing the inside on itself. Then the doubled sheet is folded in the style. | The sheet is folded in the style. Then its top half is folded behind, like a map. |
+| A blank allowance | 1 mm plus six thicknesses | 1 mm plus three thicknesses |
+| Upside down | The outside's whole top row | Only the back cover |
+
+- **Rows.** There are two equal rows with the same widths, A1, B1… above and A2, B2… below. They add up exactly to the trimmed height and aren't rounded to the ruler. The bottom one gets any odd 0.01 mm or 0.0001 in. The rules on widths, tucks and mirrored folds hold in each row.
+- **Creases.** Paper that's creased as drawn folds flat into the piece that's shown. Where two creases cross, three stretches bend one way and one the other, and each is opposite on the other face.
+- **Covers.** The front cover is the bottom half of the style's. The back cover is whatever shows on the back.
+- **Safe areas** keep the safe margin from the cross crease too. The warnings about room for text and about folding machines cover the rows' heights.
+- **The piece** is as tall as the bottom row, has twice the layers and weighs the same. An envelope passes if, and only if, it has clearance in both directions with every layer counted.
+
+## What the owner has settled
+
+- **The tables stay, though they're unchecked.** The postage bands, envelope sizes and paper thicknesses are from memory, and so is the rule of thumb for the allowance. For one, the page calls a 60 × 55 mm envelope a Großbrief, which may be too small for one.
+- **Postage counts the paper pressed flat.** Exactly 5 mm is a Royal Mail Letter, with no caution about springy folds.
+- **Tabs share one design.** Two links can't be compared side by side, since both tabs show the later one.
+- **The unit picks the envelope.** An A4 letter fold gets a DL in millimeters, and a US #10 in inches.
 
 ## What the brief left open
 
-- **The allowance** is 1 mm plus three thicknesses of paper, rounded up to 0.5 mm or 1/16 in. That's a rule of thumb, so enter your printer's figure if you have one.
+- **The allowance** is 1 mm plus three thicknesses of paper, or six if it's halved first, rounded up to 0.5 mm or 1/16 in. That's a rule of thumb, so enter your printer's figure if you have one.
 - **Rounding.** Folds with tucks are rounded to 0.5 mm or 1/16 in where the sheet allows, so a panel may give up more than the allowance. A switch turns that off.
 - **Clearance** is the total in each direction, and not for each side. It's 3 mm or 1/8 in unless you enter another, after the thickness of the contents is taken off. The flyer may go in either way round.
-- **Front and back.** The front is the outside, with the cover. Folds run along the sheet's height, and it's turned over from left to right.
+- **Front and back.** The front is the outside, with the cover. A style's folds run along the sheet's height, and it's turned over from left to right.
 - **Units.** Choosing a standard sheet changes to the unit that it's sold in. Blank margins take that unit's usual figures.
 - **"Smallest that fits"** goes by area, and picks from ISO envelopes for millimeters and US ones for inches. If none of those fits, it tries the others, so in inches a 12 in tall flyer gets a C4. If nothing fits, it shows the unit's largest failing.
 - **One design at a time.** Every tab shows the same one, and a tab says so if another replaces it. Earlier designs has no limit, and nothing is removed from it.
