@@ -66,12 +66,6 @@ pub fn Fold.layers(self) -> Int {
   if @style == :gate and @panels == 3 { 2 } else { @panels }
 }
 
-// The panels' letters, from the cover down to the table.
-pub fn Fold.stack(self) -> List<Text> {
-  from_top = List.filled_by(@panels, panel => panel).sorted_by(panel => -@layer(panel))
-  from_top.map(panel => "{letter(panel)}")
-}
-
 // How many allowances a panel has to give up, which is 0 for one that doesn't tuck in.
 pub fn Fold.depth(self, panel: Size) -> Int {
   claim never panics

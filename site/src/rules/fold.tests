@@ -1,3 +1,5 @@
+import ./folding { Folding }
+
 pub fn all_folds() -> List<Fold> {
   var folds = List<Fold>()
   for style in Style.all {
@@ -7,7 +9,9 @@ pub fn all_folds() -> List<Fold> {
   folds
 }
 
-fn stack(style: Style, panels: PanelCount) -> Text { Fold { style, panels }.stack().join("") }
+fn stack(style: Style, panels: PanelCount) -> Text {
+  Folding { fold: Fold { style, panels } }.stack().join("")
+}
 
 test "panels stack as they do in folded paper" {
   expect stack(:half, 2) == "AB"

@@ -1,5 +1,6 @@
 // The folded piece in its envelope, from the end and from the back.
 import ../geometry/profile { folded_extent, trace_edge }
+import ../rules/folding { Folding }
 import ../rules/mailing { Mailing }
 import ../rules/plan { Plan }
 import ./folded_edge { FoldedEdge }
@@ -14,7 +15,7 @@ pub view EndView(plan: Plan, mailing: Mailing) {
 
   <figure class="end-view">
     <figcaption>
-      <strong>"End view"</strong>" with layers {plan.layout.fold.stack().join(", ")} spread apart"
+      <strong>"End view"</strong>" with layers {Folding { fold: plan.layout.fold }.stack().join(", ")} spread apart"
     </figcaption>
     <svg
       viewBox="-275 -110 550 220"
