@@ -6,10 +6,10 @@ import ../rules/plan { Plan }
 pub fn write(design: Design, plan: Plan) -> Text {
   (unit, layout, artwork) = (plan.unit, plan.layout, plan.bleed_area())
   var lines: List<Text> = [
-    layout.fold.title(),
+    plan.folding().title(),
     "Trimmed sheet: {unit.show_size(layout.sheet, plan.height)}",
     "With {unit.show(plan.bleed)} bleed: {unit.show_size(artwork.width, artwork.height)}",
-    "Folded: {unit.show_size(layout.widest(), plan.height)}",
+    "Folded: {unit.show_size(layout.widest(), plan.folded_height())}",
     "Paper: {design.grammage} gsm, {unit.thickness_number(design.thickness)} {unit.symbol} thick",
   ]
   if layout.fold.has_tucks() {

@@ -3,6 +3,7 @@ import json { Json }
 
 import ./envelope { Envelope }
 import ./fold { Fold }
+import ./folding { CrossFold, Folding }
 import ./length { Nanometers, Ticks, Unit, inch, millimeter }
 import ./paper { Grammage, SheetSize, Side, Stock, Thickness }
 import ./postage { Carrier }
@@ -20,6 +21,7 @@ pub data Design {
   thickness: Thickness = Stock.silk.thickness,
   grammage: Grammage = Stock.silk.grammage,
   fold: Fold = Fold { style: :roll, panels: 3 },
+  cross_fold: CrossFold = :uncrossed,
   rounds_to_ruler: Bool = true,
   allowance: Leeway? = none,
   bleed: Margin? = none,
@@ -35,6 +37,8 @@ pub data Design {
 
 pub EnvelopeChoice is Json
 pub Design is Json
+
+pub fn Design.folding(self) -> Folding { Folding { fold: @fold, cross: @cross_fold } }
 
 // The lengths that can be typed, and the limits to tell someone who goes outside them.
 pub table Measure | label: Str        | least: Nanometers | most: Nanometers {
@@ -85,12 +89,15 @@ pub fn Design.usual(self, measure: Measure) -> Nanometers? {
 }
 
 // A rule of thumb: a millimeter for the folding machine's drift, and three thicknesses for the
-// paper that goes round the bend, rounded up to a mark on the ruler.
+// paper that goes round the bend, rounded up to a mark on the ruler. A sheet that's halved first
+// goes round it double.
 pub fn Design.suggested_allowance(self) -> Nanometers {
   claim result >= millimeter + 3 * @thickness
+  claim if @cross_fold == :halve_first { result >= millimeter + 6 * @thickness }
 
+  thicknesses = if @cross_fold == :halve_first { 6 } else { 3 }
   mark = @unit.ruler_mark * @unit.tick
-  (millimeter + 3 * @thickness).ceil_div(mark) * mark
+  (millimeter + thicknesses * @thickness).ceil_div(mark) * mark
 }
 
 // The length in use, in ticks of the design's unit.

@@ -33,8 +33,11 @@ pub fn pack(design: Design, plan: Plan) -> Mailing {
   // The harm to rule out: buying envelopes that passed, and finding that some panel won't go in.
   spec needed = result.piece.thickness + design.ticks(:clearance)
   claim if result.fit.passes() {
-    plan.height + needed <= result.fit.along.room
-      and every width in plan.layout.widths { width + needed <= result.fit.across.room }
+    every width in plan.layout.widths { width + needed <= result.fit.across.room }
+  }
+
+  claim if result.fit.passes() {
+    every row in plan.cross.rows() { plan.row_height(row) + needed <= result.fit.along.room }
   }
 
   // The opposite harm: being left with one that doesn't fit, when another in the list does.
@@ -61,8 +64,8 @@ pub fn pack(design: Design, plan: Plan) -> Mailing {
 
   // What it tries there is all of the flyers, folded and stacked.
   claim result.unit == plan.unit and result.copies == design.copies
-  claim result.piece.width == plan.layout.widest() and result.piece.height == plan.height
-  claim result.flyers_thickness == design.thickness * plan.layout.fold.layers() * design.copies
+  claim result.piece.width == plan.layout.widest() and result.piece.height == plan.folded_height()
+  claim result.flyers_thickness == design.thickness * plan.folding().layers() * design.copies
   claim 0 <= result.piece.thickness * plan.unit.tick - result.flyers_thickness < plan.unit.tick
 
   // That envelope passes if, and only if, they have clearance in both directions.
@@ -82,10 +85,10 @@ pub fn pack(design: Design, plan: Plan) -> Mailing {
   claim is_not_under(result.envelope_weight, result.long * result.short, envelope_grammage)
 
   (unit, clearance) = (plan.unit, design.ticks(:clearance))
-  flyers_thickness = design.thickness * plan.layout.fold.layers() * design.copies
+  flyers_thickness = design.thickness * plan.folding().layers() * design.copies
   piece = Piece {
     width: plan.layout.widest(),
-    height: plan.height,
+    height: plan.folded_height(),
     thickness: flyers_thickness.ceil_div(unit.tick),
   }
 
@@ -117,13 +120,13 @@ pub proof fn never_understates(design: Design, plan: Plan) {
   require work_out(design) == plan
 
   spec mailing = pack(design, plan)
-  spec paper = design.thickness * design.fold.layers() * design.copies
+  spec paper = design.thickness * design.folding().layers() * design.copies
 
   // An envelope that passes has its clearance around all of the paper.
   spec tick = design.unit.tick
   claim if mailing.fit.passes() {
     (plan.layout.widest() + mailing.clearance) * tick + paper <= mailing.fit.across.room * tick
-      and (plan.height + mailing.clearance) * tick + paper <= mailing.fit.along.room * tick
+      and (plan.folded_height() + mailing.clearance) * tick + paper <= mailing.fit.along.room * tick
   }
 
   // Postage is looked up for that envelope, with all of the paper in it.

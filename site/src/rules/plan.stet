@@ -1,15 +1,25 @@
 // A design, worked out in ticks of its unit. Every figure and drawing comes from one of these.
 import ./design { Design }
 import ./faces { Span }
+import ./folding { CrossFold, Folding, Row }
 import ./layout { Layout, divide, none_is_narrower }
 import ./length { Ticks, Unit, millimeter }
 
-pub data Plan { unit: Unit, layout: Layout, height: Ticks, bleed: Ticks, safe_margin: Ticks }
+// Both rows of a halved sheet have the one layout, so its rules hold in each.
+pub data Plan {
+  unit: Unit,
+  layout: Layout,
+  cross: CrossFold,
+  height: Ticks,
+  bleed: Ticks,
+  safe_margin: Ticks,
+}
 
 // Returns none if the sheet is too narrow for its panels and their allowances.
 pub fn work_out(design: Design) -> Plan? {
   claim if result is some(plan) {
     plan.layout.fold == design.fold
+      and plan.cross == design.cross_fold
       and plan.layout.sheet == design.ticks(:width)
       and plan.layout.allowance == design.ticks(:allowance)
       and plan.height == design.ticks(:height)
@@ -23,7 +33,8 @@ pub fn work_out(design: Design) -> Plan? {
 
   // Most people leave the allowance blank, and then it has to make room for their paper.
   claim if result is some(plan) and design.allowance is none {
-    plan.layout.allowance * design.unit.tick >= millimeter + 3 * design.thickness
+    plan.layout.allowance * design.unit.tick
+      >= millimeter + design.thickness * if design.cross_fold == :halve_first { 6 } else { 3 }
   }
 
   // Refusing every design would keep the claims above.
@@ -37,6 +48,7 @@ pub fn work_out(design: Design) -> Plan? {
   Plan {
     unit: design.unit,
     layout: try divide(design.fold, design.ticks(:width), design.ticks(:allowance), step),
+    cross: design.cross_fold,
     height: design.ticks(:height),
     bleed: design.ticks(:bleed),
     safe_margin: design.ticks(:safe_margin),
@@ -52,6 +64,32 @@ pub proof fn divides_if_possible(design: Design, possible: Layout) {
   claim work_out(design) is not none
 
   none_is_narrower(possible)
+}
+
+pub fn Plan.folding(self) -> Folding { Folding { fold: @layout.fold, cross: @cross } }
+
+// How far a row is from the top trimmed edge. The bottom row starts at the cross crease.
+pub fn Plan.row_top(self, row: Row) -> Int {
+  if row == :bottom and @cross.is_halved() { @height / 2 } else { 0 }
+}
+
+pub fn Plan.row_height(self, row: Row) -> Int {
+  if row == :top { @row_top(:bottom) } else { @height - @row_top(:bottom) }
+}
+
+// The rows add up exactly to the trimmed height, with no gap and no overlap.
+pub proof fn rows_fill_sheet(plan: Plan) {
+  claim plan.cross.rows().sum(row => plan.row_height(row)) == plan.height
+  claim plan.row_top(:top) == 0 and plan.row_top(:bottom) == plan.row_height(:top)
+
+  // They're equal, apart from an odd tick, which goes to the bottom one.
+  claim if plan.cross != :uncrossed { 0 <= plan.row_height(:bottom) - plan.row_height(:top) <= 1 }
+}
+
+pub fn Plan.folded_height(self) -> Int {
+  claim result == if @cross == :uncrossed { @height } else { (@height + 1) / 2 }
+
+  @row_height(:bottom)
 }
 
 // A rectangle on a face, measured from the top left corner of the trimmed sheet.

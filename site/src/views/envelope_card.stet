@@ -8,6 +8,9 @@ import ./envelope_drawings { EndView, FlatView }
 import ./number_fields { LengthField }
 
 pub view EnvelopeCard(plan: Plan, mailing: Mailing) {
+  // A halved sheet has folds in both directions.
+  along = if plan.cross.is_halved() { "Along the panels" } else { "Along the folds" }
+
   <div class="row">
     <h2>"In the envelope"</h2>
     <span class="verdict" role="status"><Verdict mailing={mailing}/></span>
@@ -16,7 +19,7 @@ pub view EnvelopeCard(plan: Plan, mailing: Mailing) {
   <div class="drawings"><EndView plan={plan} mailing={mailing}/><FlatView mailing={mailing}/></div>
   <div class="gaps">
     <GapReport direction="Across the panels" gap={mailing.fit.across} mailing={mailing}/>
-    <GapReport direction="Along the folds" gap={mailing.fit.along} mailing={mailing}/>
+    <GapReport direction={along} gap={mailing.fit.along} mailing={mailing}/>
   </div>
   <p class="muted">
     "An envelope passes with at least {plan.unit.show(mailing.clearance)} to spare in both directions, "

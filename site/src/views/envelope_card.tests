@@ -1,5 +1,5 @@
 import test_tabs { css, open_tab }
-import ./settings { enter }
+import ./settings { enter, inside_widths, open_halved_menu, open_map }
 
 with test_tabs
 
@@ -86,4 +86,62 @@ test "the end view has the cover on top, and the tucked panel inside" {
   [cover, back, tucked] = tab.bounding_boxes(css(".folded path")) else panic("it has three panels")
   expect cover.y < tucked.y and tucked.y + tucked.height < back.y + back.height
   expect cover.x < tucked.x
+}
+
+test "an A3 menu that's halved and then rolled goes in a DL, as a Letter" {
+  tab = open_halved_menu()
+  expect tab.texts(css(".facts dd"))
+    == ["100 × 210 mm", "303 × 426 mm", "at least 2 mm", "DL fits", "about 23.9 g"]
+  expect tab.texts(css(".end-view text"))
+    == ["Envelope, 110 mm", "Contents, 100 mm wide and 0.78 mm thick"]
+  expect tab.texts(css(".gaps p"))
+    == ["Across the panels: 9.22 mm to spare.", "Along the panels: 9.22 mm to spare."]
+  expect tab.texts(css(".band p")) == ["Royal Mail: Letter, up to 100 g"]
+}
+
+test "a US Tabloid one goes in a #10, under an ounce" {
+  tab = open_halved_menu()
+  tab.type("Sheet size", "US Tabloid")
+  tab.click("USPS")
+  expect inside_widths(tab) == ["3.75", "3.75", "3.5"]
+  expect tab.texts(css(".facts dd")) == [
+    "3.75 × 8.5 in",
+    "11.25 × 17.25 in",
+    "at least 0.125 in",
+    "US #10 fits",
+    "about 0.83 oz (23.4 g)",
+  ]
+  expect tab.texts(css(".gaps p"))
+    == ["Across the panels: 0.3442 in to spare.", "Along the panels: 0.9692 in to spare."]
+  expect tab.texts(css(".band p")) == ["USPS: Letter, up to 1 oz"]
+}
+
+test "a zigzag of four that's halved last has eight layers, and goes in a C6" {
+  tab = open_map("Zigzag", 4)
+  expect tab.texts(css(".facts dd"))
+    == ["105 × 148.5 mm", "426 × 303 mm", "not needed", "C6 fits", "about 22.7 g"]
+  expect tab.texts(css(".end-view text"))[1] == "Contents, 105 mm wide and 1.04 mm thick"
+  expect tab.texts(css(".gaps p"))
+    == ["Across the panels: 7.96 mm to spare.", "Along the panels: 12.46 mm to spare."]
+}
+
+test "an open gate that's halved last has four layers" {
+  tab = open_map("Gate", 3)
+  expect tab.is_visible("at least 1.5 mm")
+  expect tab.texts(css(".end-view text"))[1] == "Contents, 212 mm wide and 0.52 mm thick"
+}
+
+test "the bottom row's odd 0.01 mm counts against the clearance" {
+  tab = open_halved_menu()
+  tab.type("Sheet size", "A4")
+  tab.click("Half")
+  tab.type("Envelope size", "My own size")
+  enter(tab, "Envelope width", "152.02")
+  enter(tab, "Envelope height", "108.52")
+  expect tab.texts(css(".verdict")) == ["Custom fits"]
+  expect tab.texts(css(".gaps p"))
+    == ["Across the panels: 3 mm to spare.", "Along the panels: 3 mm to spare."]
+  enter(tab, "Height", "297.01")
+  expect tab.texts(css(".verdict")) == ["Custom doesn’t fit"]
+  expect tab.texts(css(".gaps .danger")) == ["Along the panels: it needs 0.01 mm more room."]
 }

@@ -15,7 +15,8 @@ pub view EndView(plan: Plan, mailing: Mailing) {
 
   <figure class="end-view">
     <figcaption>
-      <strong>"End view"</strong>" with layers {Folding { fold: plan.layout.fold }.stack().join(", ")} spread apart"
+      <strong>"End view"</strong>
+      " with layers {Folding { fold: plan.layout.fold }.stack().join(", ")} spread apart"
     </figcaption>
     <svg
       viewBox="-275 -110 550 220"

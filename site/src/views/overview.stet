@@ -12,11 +12,11 @@ pub view Overview(plan: Plan, mailing: Mailing) {
   <div class="overview">
     <Preview plan={plan}/>
     <div class="facts">
-      <h2>{plan.layout.fold.title()}</h2>
+      <h2>{plan.folding().title()}</h2>
       <p class="muted">{plan.layout.fold.style.description()}</p>
       <dl>
         <dt>"Folded size"</dt>
-        <dd>{unit.show_size(plan.layout.widest(), plan.height)}</dd>
+        <dd>{unit.show_size(plan.layout.widest(), plan.folded_height())}</dd>
         <dt>"Artwork, with bleed"</dt>
         <dd>{unit.show_size(bleed.width, bleed.height)}</dd>
         <dt>"Room for tucks"</dt>

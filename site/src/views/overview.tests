@@ -1,5 +1,5 @@
 import test_tabs { css, open_tab }
-import ./settings { enter }
+import ./settings { enter, inside_widths, open_halved_menu }
 
 with test_tabs
 
@@ -28,4 +28,13 @@ test "panels too narrow to fold or to write on get warnings" {
     "Many folding machines can’t make a panel under 38.1 mm wide.",
   ]
   expect tab.count(css(".inside rect.safe")) == 2 and tab.is_visible("No room")
+}
+
+test "a typed allowance is used as typed, and the buckling warning follows the cross fold" {
+  tab = open_halved_menu()
+  enter(tab, "Tuck allowance", "1.5")
+  expect inside_widths(tab) == ["99.5", "99.5", "98"]
+  expect tab.texts(css(".advice p")) == ["This paper may buckle with an allowance under 2 mm."]
+  tab.click("Halve last")
+  expect tab.count(css(".advice p")) == 0
 }

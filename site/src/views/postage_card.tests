@@ -1,5 +1,5 @@
 import test_tabs { css, open_tab }
-import ./settings { enter }
+import ./settings { enter, open_halved_menu }
 
 with test_tabs
 
@@ -39,4 +39,15 @@ test "a square envelope costs extra, and one that's too small gets no band" {
   tab.type("Sheet size", "A5")
   expect tab.texts(css(".band p"))
     == ["USPS: Letter, up to 1 oz", "USPS charges extra for a letter of this shape."]
+}
+
+// Six of them have 36 layers, and are 5.13 mm thick with their envelope.
+test "both rows' layers count toward the band" {
+  tab = open_halved_menu()
+  tab.type("Flyers in each", "5")
+  expect tab.texts(css(".band strong")) == ["Letter, up to 100 g"]
+  enter(tab, "Weight", "80")
+  tab.type("Flyers in each", "6")
+  expect tab.texts(css(".weights dd")) == ["59.9 g", "5.1 g", "65.0 g"]
+  expect tab.texts(css(".band strong")) == ["Large Letter, up to 100 g"]
 }

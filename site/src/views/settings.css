@@ -13,6 +13,7 @@ select { width: 100%; min-width: 0 }
 
 .spread { display: flex; align-items: center; justify-content: space-between; gap: 0.5rem; font-weight: 500 }
 .spread > :not(select) { flex: none }
+.cross { flex-wrap: wrap }
 .beside { align-self: end; font-size: 0.75rem; line-height: 1.3 }
 
 .styles { display: grid; grid-template-columns: repeat(3, 1fr); grid-auto-rows: 1fr; gap: 0.4rem }

@@ -1,6 +1,7 @@
 // The form. Each control changes the design at once.
 import icons { Icon }
 import ../rules/fold { Style }
+import ../rules/folding { CrossFold }
 import ../rules/length { Unit }
 import ../rules/paper { SheetSize, Stock }
 import ../state
@@ -43,6 +44,19 @@ view FoldSettings() {
             on.click={state.change(it => it.fold = it.fold.style.with_panels(count))}
           >
             "{count}"
+          </button>
+        }
+      </div>
+    </div>
+    <div class="spread cross">
+      "Cross fold"
+      <div class="segmented" role="group" aria-label="Cross fold">
+        for cross in CrossFold.all {
+          <button
+            aria-pressed={cross == state.current.cross_fold}
+            on.click={state.change(it => it.cross_fold = cross)}
+          >
+            {cross.label}
           </button>
         }
       </div>

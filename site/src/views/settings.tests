@@ -114,3 +114,31 @@ test "a sheet with no room for rounding is divided without it" {
   expect tab.is_checked("Round panels to 0.5 mm where possible")
   expect inside_widths(tab) == ["41.67", "41.67", "31.47", "21.27", "11.06", "0.86"]
 }
+
+// An upright A3 sheet, halved and then rolled in three.
+pub fn open_halved_menu() -> BrowserTab {
+  tab = open_tab("/")
+  enter(tab, "Height", "420")
+  tab.click("Halve first")
+  tab
+}
+
+// An A3 sheet on its side, folded in a style and then halved.
+pub fn open_map(style: Str, panels: Int) -> BrowserTab {
+  tab = open_tab("/")
+  tab.type("Sheet size", "A3")
+  tab.click("Halve last")
+  tab.click(style)
+  tab.click("{panels} panels")
+  tab
+}
+
+test "a blank allowance counts six thicknesses only when the sheet is halved first" {
+  tab = open_halved_menu()
+  expect tab.attribute("Tuck allowance", "placeholder") == "2 (auto)"
+  expect inside_widths(tab) == ["100", "100", "97"]
+  enter(tab, "Thickness", "1")
+  expect tab.attribute("Tuck allowance", "placeholder") == "7 (auto)"
+  tab.click("Halve last")
+  expect tab.attribute("Tuck allowance", "placeholder") == "4 (auto)"
+}

@@ -55,7 +55,7 @@ pub view Toolbar() {
 
 fn summary(design: Design) -> Text {
   size = design.unit.show_size(design.ticks(:width), design.ticks(:height))
-  "{design.fold.title()}, {size}, {design.grammage} gsm"
+  "{design.folding().title()}, {size}, {design.grammage} gsm"
 }
 
 view EarlierMenu() {

@@ -1,6 +1,6 @@
 import test_tabs { BrowserTab, css, open_tab, role, wait }
 
-import ./settings { enter, inside_widths }
+import ./settings { enter, inside_widths, open_halved_menu }
 
 with test_tabs
 
@@ -37,6 +37,52 @@ test "a link opens the same design elsewhere, and edits there outlast a reload" 
   friend.click("Half")
   friend.reload()
   expect inside_widths(friend) == ["5.5", "5.5"]
+}
+
+test "a cross fold comes back after a reload, from its link, and from Earlier designs" {
+  heading = "Roll fold, 3 panels, halve first"
+  tab = open_halved_menu()
+  tab.reload()
+  expect tab.texts(css(".facts h2")) == [heading]
+  tab.click("Copy link")
+  link = tab.copied() else panic("nothing was copied")
+  friend = open_tab("/?" + (link.cut('?').1 else ""), browser: "friend")
+  expect friend.texts(css(".facts h2")) == [heading]
+  tab.click("Start over")
+  expect tab.texts(css(".cross [aria-pressed=true]")) == ["None"]
+  tab.click("Earlier designs")
+  tab.click("{heading}, 297 × 420 mm, 150 gsm")
+  expect tab.texts(css(".cross [aria-pressed=true]")) == ["Halve first"]
+}
+
+// The page wrote this before it had cross folds.
+const old_save = `{"unit":"millimeters","width":297000000,"height":420000000,"thickness":130000,"grammage":150,"fold":{"style":"roll","panels":3},"rounds_to_ruler":true,"envelope":"smallest","envelope_width":220000000,"envelope_height":110000000,"copies":1,"carrier":"royal_mail"}`
+
+type Source = saved | earlier | link
+
+test "a design from before cross folds opens with None, and with the figures that it had" {
+  tab = open_halved_menu()
+  match each(Source.all) {
+    :saved => {
+      tab.store(:local, "design", old_save)
+      tab.reload()
+    }
+    :earlier => {
+      tab.store(:local, "earlier", "\{\"designs\":[{old_save}]\}")
+      tab.reload()
+      tab.click("Earlier designs")
+      tab.click("Roll fold, 3 panels, 297 × 420 mm, 150 gsm")
+    }
+    :link => {
+      link: Href = "/?design={old_save}"
+      tab.visit("{link}")
+    }
+  }
+
+  expect tab.texts(css(".cross [aria-pressed=true]")) == ["None"]
+  expect inside_widths(tab) == ["99.5", "99.5", "98"]
+  expect tab.texts(css(".facts dd"))
+    == ["99.5 × 420 mm", "303 × 426 mm", "at least 1.5 mm", "C4 doesn’t fit", "about 34.2 g"]
 }
 
 // In these tests, a design is known by its width in millimeters.
