@@ -1,6 +1,7 @@
 // The job in plain words, to paste into a message to a printer.
 import ../rules/design { Design }
-import ../rules/faces { Face, creases, spans }
+import ../rules/faces { Face, creases, cross_stretches, spans }
+import ../rules/folding { Row }
 import ../rules/plan { Plan }
 
 pub fn write(design: Design, plan: Plan) -> Text {
@@ -16,19 +17,37 @@ pub fn write(design: Design, plan: Plan) -> Text {
     lines.push("Tuck allowance: at least {unit.show(layout.allowance)}")
   }
 
+  if plan.cross.order() is some(order) {
+    (top, bottom) = (unit.show(plan.row_height(:top)), unit.show(plan.row_height(:bottom)))
+    lines.push("Rows: {top} at the top (row 1), {bottom} at the bottom (row 2)")
+    lines.push(order)
+  }
+
   for face in Face.all { lines.append(face_lines(plan, face)) }
   lines.join("\n")
 }
 
 fn face_lines(plan: Plan, face: Face) -> List<Text> {
+  heading = "{face.label} ({face.side}), from the left trimmed edge"
   widths = spans(plan.layout, face).map(span => plan.unit.show(span.right - span.left))
-  folds = creases(plan.layout, face).map(
-    crease => "{plan.unit.show(crease.at)} ({if crease.is_valley { "valley" } else { "mountain" }})"
-  )
-  [
-    "",
-    "{face.label} ({face.side}), from the left trimmed edge",
-    "Panels: {widths.join(", ")}",
-    "Folds at: {folds.join(", ")}",
+  opening: List<Text> = ["", heading, "Panels: {widths.join(", ")}"]
+  if not plan.cross.is_halved() { return opening + ["Folds at: {folds(plan, face, :bottom)}"] }
+
+  cross_at = plan.unit.show(plan.row_top(:bottom))
+  stretches = cross_stretches(plan.layout, plan.cross, face).map(it => {
+    "{plan.unit.number(it.span.left)} to {plan.unit.show(it.span.right)} ({bend(it.is_valley)})"
+  })
+
+  opening + [
+    "Top row folds at: {folds(plan, face, :top)}",
+    "Bottom row folds at: {folds(plan, face, :bottom)}",
+    "Cross fold, {cross_at} from the top trimmed edge: {stretches.join(", ")}",
   ]
 }
+
+fn folds(plan: Plan, face: Face, row: Row) -> Text {
+  in_row = creases(plan.layout, plan.cross, face, row)
+  in_row.map(crease => "{plan.unit.show(crease.at)} ({bend(crease.is_valley)})").join(", ")
+}
+
+fn bend(is_valley: Bool) -> Str { if is_valley { "valley" } else { "mountain" } }

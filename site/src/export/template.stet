@@ -1,13 +1,14 @@
 // One face at its true size, as an SVG file to lay artwork over. Its coordinates are ticks.
 import markup
 
-import ../rules/faces { Crease, Face, Span, creases, role, spans }
+import ../rules/faces { Face, Span, role, spans }
 import ../rules/fold { letter }
 import ../rules/length { millimeter }
-import ../rules/plan { Area, Plan }
+import ../rules/plan { Area, FoldLine, Plan }
 
 pub fn file_name(plan: Plan, face: Face) -> Text {
-  "{plan.layout.fold.style.name}-{plan.layout.fold.panels}-panels-{face.name}.svg"
+  cross: Text = if plan.cross.is_halved() { "-{plan.cross.name.replace("_", "-")}" } else { "" }
+  "{plan.layout.fold.style.name}-{plan.layout.fold.panels}-panels{cross}-{face.name}.svg"
 }
 
 pub fn svg(plan: Plan, face: Face) -> Text {
@@ -15,7 +16,7 @@ pub fn svg(plan: Plan, face: Face) -> Text {
   width = "{unit.number(page.width)}{unit.symbol}"
   height = "{unit.number(page.height)}{unit.symbol}"
   safe_areas = panels.filter_map(span => plan.safe_area(span)).map(area => rectangle(area))
-  folds = creases(plan.layout, face).map(crease => fold_line(plan, crease))
+  folds = plan.fold_lines(face).map(line => fold_line(plan, line))
   labels = panels.map(span => label(plan, face, span))
   drawing: Html = """
     <svg xmlns="http://www.w3.org/2000/svg" width="{width}" height="{height}" viewBox="0 0 {page.width} {page.height}">
@@ -35,11 +36,10 @@ fn rectangle(area: Area) -> Html {
   "<rect x='{area.left}' y='{area.top}' width='{area.width}' height='{area.height}'></rect>"
 }
 
-fn fold_line(plan: Plan, crease: Crease) -> Html {
+fn fold_line(plan: Plan, line: FoldLine) -> Html {
   gap = plan.unit.ticks(millimeter)
-  dashes = if crease.is_valley { "{3 * gap} {2 * gap}" } else { "{6 * gap} {gap} {gap} {gap}" }
-  (x, top, bottom) = (crease.at, -plan.bleed, plan.height + plan.bleed)
-  "<line x1='{x}' x2='{x}' y1='{top}' y2='{bottom}' stroke-dasharray='{dashes}'></line>"
+  dashes = if line.is_valley { "{3 * gap} {2 * gap}" } else { "{6 * gap} {gap} {gap} {gap}" }
+  "<line x1='{line.left}' x2='{line.right}' y1='{line.top}' y2='{line.bottom}' stroke-dasharray='{dashes}'></line>"
 }
 
 fn label(plan: Plan, face: Face, span: Span) -> Html {

@@ -1,5 +1,6 @@
 // Where the panels and creases are on each face, measured from that face's left trimmed edge.
 import ./fold { Fold }
+import ./folding { CrossFold, Folding, Row }
 import ./layout { Layout }
 
 // The outside is the front of the sheet. Turning it over, left to right, shows the inside.
@@ -17,6 +18,9 @@ pub table Role | label: Str {
 
 pub data Span { key panel: Int, left: Int, right: Int }
 pub data Crease { key at: Int, is_valley: Bool }
+
+// The part of the cross crease that runs across one panel.
+pub data CrossStretch { span: Span, is_valley: Bool }
 
 pub fn span(layout: Layout, face: Face, panel: Int) -> Span {
   require 0 <= panel < layout.fold.panels
@@ -52,29 +56,64 @@ pub fn spans(layout: Layout, face: Face) -> List<Span> {
   List.filled_by(count, i => span(layout, face, if face == :inside { i } else { count - 1 - i }))
 }
 
-// A face's creases, from left to right.
-pub fn creases(layout: Layout, face: Face) -> List<Crease> {
+// The style's creases in one row of a face, from left to right.
+pub fn creases(layout: Layout, cross: CrossFold, face: Face, row: Row) -> List<Crease> {
   claim result.size == layout.fold.panels - 1
   claim every i in 0..result.size { result[i].at == spans(layout, face)[i].right }
-  claim if face == :inside {
+  claim if face == :inside and row == :bottom {
     every i in 0..result.size { result[i].is_valley == layout.fold.is_valley(i) }
   }
 
-  panels = spans(layout, face)
+  (folding, panels) = (Folding { fold: layout.fold, cross }, spans(layout, face))
   List.filled_by(panels.size - 1, i => {
     crease = min(panels[i].panel, panels[i + 1].panel)
-    Crease { at: panels[i].right, is_valley: layout.fold.is_valley(crease) == (face == :inside) }
+    Crease { at: panels[i].right, is_valley: folding.is_valley(crease, row) == (face == :inside) }
+  })
+}
+
+// A face's cross crease, from left to right.
+pub fn cross_stretches(layout: Layout, cross: CrossFold, face: Face) -> List<CrossStretch> {
+  claim result.size == if cross == :uncrossed { 0 } else { layout.fold.panels }
+  claim every i in 0..result.size { result[i].span == spans(layout, face)[i] }
+
+  if not cross.is_halved() { return [] }
+  folding = Folding { fold: layout.fold, cross }
+  spans(layout, face).map(place => CrossStretch {
+    span: place,
+    is_valley: folding.is_cross_valley(place.panel) == (face == :inside),
   })
 }
 
 // The back's creases mirror the front's, and a valley on one is a mountain on the other.
-pub proof fn faces_mirror(layout: Layout, i: Size) {
+pub proof fn faces_mirror(layout: Layout, cross: CrossFold, row: Row, i: Size) {
   require i < layout.fold.panels - 1
 
-  spec front = creases(layout, :outside)[i]
-  spec back = creases(layout, :inside)[layout.fold.panels - 2 - i]
+  spec front = creases(layout, cross, :outside, row)[i]
+  spec back = creases(layout, cross, :inside, row)[layout.fold.panels - 2 - i]
   claim back.at == layout.sheet - front.at
   claim back.is_valley != front.is_valley
+}
+
+// So it is with each stretch of the cross crease.
+pub proof fn cross_stretches_mirror(layout: Layout, cross: CrossFold, i: Size) {
+  require cross != :uncrossed and i < layout.fold.panels
+
+  spec front = cross_stretches(layout, cross, :outside)[i]
+  spec back = cross_stretches(layout, cross, :inside)[layout.fold.panels - 1 - i]
+  claim back.span.panel == front.span.panel and back.is_valley != front.is_valley
+}
+
+// Where two creases cross, three of the four stretches bend one way, and one the other.
+pub proof fn crossings_are_three_to_one(layout: Layout, cross: CrossFold, face: Face, i: Size) {
+  require cross != :uncrossed and i < layout.fold.panels - 1
+
+  spec around = [
+    creases(layout, cross, face, :top)[i].is_valley,
+    creases(layout, cross, face, :bottom)[i].is_valley,
+    cross_stretches(layout, cross, face)[i].is_valley,
+    cross_stretches(layout, cross, face)[i + 1].is_valley,
+  ]
+  claim around.count(is_valley => is_valley) is 1 | 3
 }
 
 // Each lettered panel is in the mirrored place on the other face, so its two sides line up.

@@ -8,9 +8,10 @@ test "a letter fold's narrow panel is on the left outside, and on the right insi
     Span { panel: 1, left: 9700, right: 19_700 },
     Span { panel: 0, left: 19_700, right: 29_700 },
   ]
-  expect creases(made, :outside).map(it => (it.at, it.is_valley))
+  expect creases(made, :uncrossed, :outside, :bottom).map(it => (it.at, it.is_valley))
     == [(9700, false), (19_700, false)]
-  expect creases(made, :inside).map(it => (it.at, it.is_valley)) == [(10_000, true), (20_000, true)]
+  expect creases(made, :uncrossed, :inside, :bottom).map(it => (it.at, it.is_valley))
+    == [(10_000, true), (20_000, true)]
 }
 
 fn roles(style: Style, panels: PanelCount, face: Face) -> List<Role> {

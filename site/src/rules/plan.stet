@@ -1,6 +1,6 @@
 // A design, worked out in ticks of its unit. Every figure and drawing comes from one of these.
 import ./design { Design }
-import ./faces { Span }
+import ./faces { Face, Span, creases, cross_stretches }
 import ./folding { CrossFold, Folding, Row }
 import ./layout { Layout, divide, none_is_narrower }
 import ./length { Ticks, Unit, millimeter }
@@ -90,6 +90,34 @@ pub fn Plan.folded_height(self) -> Int {
   claim result == if @cross == :uncrossed { @height } else { (@height + 1) / 2 }
 
   @row_height(:bottom)
+}
+
+// One stretch of crease on a face, measured from the top left corner of the trimmed sheet.
+pub data FoldLine { left: Int, right: Int, top: Int, bottom: Int, is_valley: Bool }
+
+// What's drawn for a face's creases, row by row and then across. A stretch that meets the trimmed
+// edge runs on through the bleed.
+pub fn Plan.fold_lines(self, face: Face) -> List<FoldLine> {
+  var lines = List<FoldLine>()
+  for row in @cross.rows() {
+    top = @through_bleed(@row_top(row), @height)
+    bottom = @through_bleed(@row_top(row) + @row_height(row), @height)
+    for it in creases(@layout, @cross, face, row) {
+      lines.push(FoldLine { left: it.at, right: it.at, top, bottom, is_valley: it.is_valley })
+    }
+  }
+
+  lines + cross_stretches(@layout, @cross, face).map(it => FoldLine {
+    left: @through_bleed(it.span.left, @layout.sheet),
+    right: @through_bleed(it.span.right, @layout.sheet),
+    top: @row_top(:bottom),
+    bottom: @row_top(:bottom),
+    is_valley: it.is_valley,
+  })
+}
+
+fn Plan.through_bleed(self, at: Int, far_edge: Int) -> Int {
+  if at == 0 { -@bleed } else if at == far_edge { far_edge + @bleed } else { at }
 }
 
 // A rectangle on a face, measured from the top left corner of the trimmed sheet.

@@ -1,5 +1,5 @@
 import test_tabs { css, open_tab }
-import ./settings { enter }
+import ./settings { enter, open_halved_menu, open_map }
 
 with test_tabs
 
@@ -81,4 +81,77 @@ test "an entered bleed reaches the page, the note and the template" {
   expect template.contains("<rect x='-700' y='-700' width='31100' height='22400'>")
   expect template.contains("<rect x='0' y='0' width='29700' height='21000'>")
   expect template.contains("<line x1='9950' x2='9950' y1='-700' y2='21700'")
+}
+
+test "the printer gets a halved sheet's rows, the order of its folds, and every stretch" {
+  tab = open_halved_menu()
+  enter(tab, "Height", "420.01")
+  tab.click("Copy for your printer")
+  expect tab.copied() == """
+    Roll fold, 3 panels, halve first
+    Trimmed sheet: 297 × 420.01 mm
+    With 3 mm bleed: 303 × 426.01 mm
+    Folded: 100 × 210.01 mm
+    Paper: 150 gsm, 0.13 mm thick
+    Tuck allowance: at least 2 mm
+    Rows: 210 mm at the top (row 1), 210.01 mm at the bottom (row 2)
+    The cross fold comes first: the top half folds down, closing the inside.
+
+    Outside (front), from the left trimmed edge
+    Panels: 97 mm, 100 mm, 100 mm
+    Top row folds at: 97 mm (valley), 197 mm (valley)
+    Bottom row folds at: 97 mm (mountain), 197 mm (mountain)
+    Cross fold, 210 mm from the top trimmed edge: 0 to 97 mm (mountain), 97 to 197 mm (mountain), 197 to 297 mm (mountain)
+
+    Inside (back), from the left trimmed edge
+    Panels: 100 mm, 100 mm, 97 mm
+    Top row folds at: 100 mm (mountain), 200 mm (mountain)
+    Bottom row folds at: 100 mm (valley), 200 mm (valley)
+    Cross fold, 210 mm from the top trimmed edge: 0 to 100 mm (valley), 100 to 200 mm (valley), 200 to 297 mm (valley)
+    """
+}
+
+test "the printer is told when the cross fold comes last" {
+  tab = open_map("Gate", 3)
+  tab.click("Copy for your printer")
+  expect tab.copied() == """
+    Gate fold, 3 panels, halve last
+    Trimmed sheet: 420 × 297 mm
+    With 3 mm bleed: 426 × 303 mm
+    Folded: 212 × 148.5 mm
+    Paper: 150 gsm, 0.13 mm thick
+    Tuck allowance: at least 1.5 mm
+    Rows: 148.5 mm at the top (row 1), 148.5 mm at the bottom (row 2)
+    The cross fold comes last: the top half folds behind, like a map.
+
+    Outside (front), from the left trimmed edge
+    Panels: 104 mm, 212 mm, 104 mm
+    Top row folds at: 104 mm (mountain), 316 mm (mountain)
+    Bottom row folds at: 104 mm (mountain), 316 mm (mountain)
+    Cross fold, 148.5 mm from the top trimmed edge: 0 to 104 mm (mountain), 104 to 316 mm (valley), 316 to 420 mm (mountain)
+
+    Inside (back), from the left trimmed edge
+    Panels: 104 mm, 212 mm, 104 mm
+    Top row folds at: 104 mm (valley), 316 mm (valley)
+    Bottom row folds at: 104 mm (valley), 316 mm (valley)
+    Cross fold, 148.5 mm from the top trimmed edge: 0 to 104 mm (valley), 104 to 316 mm (mountain), 316 to 420 mm (valley)
+    """
+}
+
+test "a halved sheet's template has each stretch, out to the edge of the bleed" {
+  tab = open_halved_menu()
+  tab.click("Outside template (SVG)")
+  file = tab.downloads()[0]
+  expect file.name == "roll-3-panels-halve-first-outside.svg"
+  (valley, mountain) = ("stroke-dasharray='300 200'", "stroke-dasharray='600 100 100 100'")
+  template = file.text()
+  expect template.split_text("<line ").list()[1..].map(it => "{it.cut('>').0}") == [
+    "x1='9700' x2='9700' y1='-300' y2='21000' {valley}",
+    "x1='19700' x2='19700' y1='-300' y2='21000' {valley}",
+    "x1='9700' x2='9700' y1='21000' y2='42300' {mountain}",
+    "x1='19700' x2='19700' y1='21000' y2='42300' {mountain}",
+    "x1='-300' x2='9700' y1='21000' y2='21000' {mountain}",
+    "x1='9700' x2='19700' y1='21000' y2='21000' {mountain}",
+    "x1='19700' x2='30000' y1='21000' y2='21000' {mountain}",
+  ]
 }

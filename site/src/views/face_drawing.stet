@@ -102,17 +102,20 @@ view Panel(plan: Plan, face: Face, span: Span, scale: Scale) {
 view Creases(plan: Plan, face: Face, scale: Scale) {
   below = scale.y(plan.height + plan.bleed) + 10.0
 
-  <text class="edge position" x="0" y={below + 18.0}>"0"</text>
-  for crease in creases(plan.layout, face) {
-    x = scale.x(crease.at)
+  for i, line in plan.fold_lines(face) key i {
     <line
-      class={if crease.is_valley { "crease valley" } else { "crease mountain" }}
-      x1={x}
-      x2={x}
-      y1={-scale.y(plan.bleed)}
-      y2={below}
+      class={if line.is_valley { "crease valley" } else { "crease mountain" }}
+      x1={scale.x(line.left)}
+      x2={scale.x(line.right)}
+      y1={scale.y(line.top)}
+      y2={if line.bottom < plan.height { scale.y(line.bottom) } else { below }}
     />
-    <text class="position" x={x} y={below + 18.0}>{plan.unit.number(crease.at)}</text>
+  }
+  <text class="edge position" x="0" y={below + 18.0}>"0"</text>
+  for crease in creases(plan.layout, plan.cross, face, :bottom) {
+    <text class="position" x={scale.x(crease.at)} y={below + 18.0}>
+      {plan.unit.number(crease.at)}
+    </text>
   }
   <text class="edge position" x={sheet_width} y={below + 18.0}>
     {plan.unit.number(plan.layout.sheet)}

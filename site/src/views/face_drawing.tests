@@ -1,4 +1,5 @@
 import test_tabs { BrowserTab, css, open_tab, wait }
+import ./settings { open_halved_menu, open_map }
 
 with test_tabs
 
@@ -42,4 +43,40 @@ test "however a face is zoomed and moved, the printout stays the same" {
     expect not shows_whole(tab, face)
     expect printed_places(tab) == untouched
   }
+}
+
+// The stretches of one kind, each by where its middle is on the trimmed sheet, in millimeters.
+fn drawn_at(tab: BrowserTab, face: Face, kind: Str) -> List<Text> {
+  sheet = tab.bounding_box(css(".{face.name} rect.bleed"))
+  width = tab.value("Width").to_float() else panic("it's a number")
+  height = tab.value("Height").to_float() else panic("it's a number")
+  scale = (width + 6.0) / sheet.width
+  tab.bounding_boxes(css(".{face.name} .crease.{kind}")).map(line => {
+    x = trimmed_middle((line.x - sheet.x) * scale - 3.0, line.width * scale, width)
+    y = trimmed_middle((line.y - sheet.y) * scale - 3.0, line.height * scale, height)
+    "{x} {y}"
+  })
+}
+
+fn trimmed_middle(start: F64, length: F64, side: F64) -> Text {
+  middle = (max(start, 0.0) + min(start + length, side)) / 2.0
+  ((middle * 4.0).round() / 4.0).to_fixed(2).replace(".00", "")
+}
+
+test "halved first, the cross crease bends one way, and the others change where they cross it" {
+  tab = open_halved_menu()
+  expect drawn_at(tab, :inside, "mountain") == ["100 105", "200 105"]
+  expect drawn_at(tab, :inside, "valley")
+    == ["100 315", "200 315", "50 210", "150 210", "248.50 210"]
+  expect drawn_at(tab, :outside, "valley") == ["97 105", "197 105"]
+  expect drawn_at(tab, :outside, "mountain")
+    == ["97 315", "197 315", "48.50 210", "147 210", "247 210"]
+}
+
+test "halved last, it's the cross crease that changes" {
+  tab = open_map("Zigzag", 4)
+  expect drawn_at(tab, :inside, "valley")
+    == ["105 74.25", "315 74.25", "105 222.75", "315 222.75", "52.50 148.50", "262.50 148.50"]
+  expect drawn_at(tab, :inside, "mountain")
+    == ["210 74.25", "210 222.75", "157.50 148.50", "367.50 148.50"]
 }

@@ -14,6 +14,7 @@ pub view Overview(plan: Plan, mailing: Mailing) {
     <div class="facts">
       <h2>{plan.folding().title()}</h2>
       <p class="muted">{plan.layout.fold.style.description()}</p>
+      if plan.cross.order() is some(order) { <p class="muted">{order}</p> }
       <dl>
         <dt>"Folded size"</dt>
         <dd>{unit.show_size(plan.layout.widest(), plan.folded_height())}</dd>
