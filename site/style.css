@@ -80,7 +80,8 @@ figcaption strong { margin-right: 0.25rem; color: var(--foreground) }
 .swatch {
   display: inline-grid;
   place-items: center;
-  width: 1.6rem;
+  min-width: 1.6rem;
+  padding-inline: 0.2rem;
   height: 1.6rem;
   border: 1.5px solid var(--panel-color);
   border-radius: 0.3rem;

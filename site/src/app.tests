@@ -54,15 +54,30 @@ test "the folds, safe areas and bleed are drawn where their figures say" {
   expect drawn(tab, ".inside .bleed", sides) == "-6 -6 552 432"
 }
 
+test "each row's panels and safe areas are drawn on their own side of the cross crease" {
+  tab = open_tab("/")
+  enter(tab, "Width", "270")
+  enter(tab, "Tuck allowance", "3")
+  tab.click("Halve first")
+  sides = ["x", "y", "width", "height"]
+  expect drawn(tab, ".inside .panel:nth-of-type(3) .safe", sides) == "374 10 156 190"
+  expect drawn(tab, ".inside .panel:nth-of-type(6) .safe", sides) == "374 220 156 190"
+  expect drawn(tab, ".outside .panel:nth-of-type(4) .paper", sides) == "0 210 176 210"
+  expect drawn(tab, ".inside .bleed", sides) == "-6 -6 552 432"
+}
+
 test "any saved design can be drawn" (design: Design) {
   set_time_limit(120s)
   tab = open_tab("/")
   tab.store(:local, "design", json.encode(design))
   expect tab.value("Width") == design.unit.number(design.ticks(:width))
   if tab.is_visible("These panels don’t fit") { return }
-  for part in [".outside .panel", ".inside .panel", ".leaf", ".folded path", ".swatch"] {
-    expect tab.count(css(part)) == design.fold.panels
+  rows = if design.cross_fold == :uncrossed { 1 } else { 2 }
+  for part in [".outside .panel", ".inside .panel", ".swatch"] {
+    expect tab.count(css(part)) == design.fold.panels * rows
   }
+
+  for part in [".leaf", ".folded path"] { expect tab.count(css(part)) == design.fold.panels }
 }
 
 test "clicking and typing at random breaks nothing" {

@@ -2,7 +2,7 @@
 import markup
 
 import ../rules/faces { Face, Span, role, spans }
-import ../rules/fold { letter }
+import ../rules/folding { Row }
 import ../rules/length { millimeter }
 import ../rules/plan { Area, FoldLine, Plan }
 
@@ -15,9 +15,10 @@ pub fn svg(plan: Plan, face: Face) -> Text {
   (unit, page, panels) = (plan.unit, plan.bleed_area(), spans(plan.layout, face))
   width = "{unit.number(page.width)}{unit.symbol}"
   height = "{unit.number(page.height)}{unit.symbol}"
-  safe_areas = panels.filter_map(span => plan.safe_area(span)).map(area => rectangle(area))
+  rows = plan.cross.rows()
+  safe_areas = rows.flat_map(row => panels.filter_map(span => plan.safe_area(span, row))).map(area => rectangle(area))
   folds = plan.fold_lines(face).map(line => fold_line(plan, line))
-  labels = panels.map(span => label(plan, face, span))
+  labels = rows.flat_map(row => panels.map(span => label(plan, face, span, row)))
   drawing: Html = """
     <svg xmlns="http://www.w3.org/2000/svg" width="{width}" height="{height}" viewBox="0 0 {page.width} {page.height}">
       <g transform="translate({plan.bleed} {plan.bleed})" fill="none" stroke-width="{unit.ticks(millimeter / 5)}">
@@ -42,9 +43,23 @@ fn fold_line(plan: Plan, line: FoldLine) -> Html {
   "<line x1='{line.left}' x2='{line.right}' y1='{line.top}' y2='{line.bottom}' stroke-dasharray='{dashes}'></line>"
 }
 
-fn label(plan: Plan, face: Face, span: Span) -> Html {
-  width = span.right - span.left
-  name = "{letter(span.panel)}: {role(plan.layout.fold, face, span.panel).label}"
-  (x, y, size) = (span.left + width / 2, plan.height / 2, min(width / 22, plan.height / 10))
-  "<text x='{x}' y='{y}' font-size='{size}'>{name}, {plan.unit.show(width)}</text>"
+fn label(plan: Plan, face: Face, span: Span, row: Row) -> Html {
+  area = plan.panel_area(span, row)
+  name = plan.cross.panel_name(span.panel, row)
+  purpose = role(plan.folding(), face, span.panel, row).label
+  (x, y) = (area.left + area.width / 2, area.top + area.height / 2)
+  if not plan.cross.is_halved() {
+    size = min(area.width / 22, area.height / 10)
+    return text(x, y, size, "{name}: {purpose}, {plan.unit.show(area.width)}")
+  }
+
+  // There's more to say in less room, so it goes on several short lines.
+  lines: List<Text> = ["{name}: {purpose}", plan.unit.show_size(area.width, area.height)]
+  size = min(area.width / 14, area.height / 10)
+  texts = List.filled_by(lines.size, i => text(x, y + i * size * 3 / 2, size, lines[i]))
+  "<g>{texts}</g>"
+}
+
+fn text(x: Int, y: Int, size: Int, words: Str) -> Html {
+  "<text x='{x}' y='{y}' font-size='{size}'>{words}</text>"
 }

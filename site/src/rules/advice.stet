@@ -1,7 +1,6 @@
 // Things that can be worked out, but that a printer would ring up about.
 import ./design { Design }
-import ./faces { spans }
-import ./fold { letter }
+import ./faces { span }
 import ./plan { Plan }
 
 const narrowest_machine_fold = 38_100_000
@@ -16,15 +15,21 @@ pub fn warnings(design: Design, plan: Plan) -> List<Text> {
     found.push("This paper may buckle with an allowance under {unit.show(suggested)}.")
   }
 
-  crowded = spans(layout, :inside).filter(span => plan.safe_area(span) is none)
+  crowded = plan.folding().panels().filter(
+    ((panel, row)) => plan.safe_area(span(layout, :inside, panel), row) is none
+  )
   if not crowded.is_empty() {
-    letters = crowded.map(span => "{letter(span.panel)}").join(", ")
-    found.push("The safe margin leaves no room for text on {letters}.")
+    names = crowded.map(((panel, row)) => plan.cross.panel_name(panel, row)).join(", ")
+    found.push("The safe margin leaves no room for text on {names}.")
   }
 
   narrowest = unit.ticks(narrowest_machine_fold)
   if layout.widths.any(width => width < narrowest) {
     found.push("Many folding machines can’t make a panel under {unit.show(narrowest)} wide.")
+  }
+
+  if plan.cross.rows().any(row => plan.row_height(row) < narrowest) {
+    found.push("Many folding machines can’t make a panel under {unit.show(narrowest)} tall.")
   }
 
   if design.grammage >= scoring_grammage {

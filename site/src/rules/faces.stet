@@ -1,5 +1,4 @@
 // Where the panels and creases are on each face, measured from that face's left trimmed edge.
-import ./fold { Fold }
 import ./folding { CrossFold, Folding, Row }
 import ./layout { Layout }
 
@@ -127,15 +126,11 @@ pub proof fn panels_mirror(layout: Layout, panel: Size) {
   claim spans(layout, :outside)[layout.fold.panels - 1 - panel] == front
 }
 
-pub fn role(fold: Fold, face: Face, panel: Int) -> Role {
-  // An odd number of zigzag panels leaves the last one with its inside showing.
-  back_face = if fold.style == :zigzag and fold.panels % 2 == 1 {
-    Face.inside
-  } else {
-    Face.outside
-  }
-
-  if fold.layer(panel) == fold.layers() - 1 and face == :outside { return :front_cover }
-  if fold.layer(panel) == 0 and face == back_face { return :back_cover }
-  if fold.depth(panel) > 0 { :tucked } else { :inner }
+// The covers are whatever shows on the top and on the underside of the finished piece.
+pub fn role(folding: Folding, face: Face, panel: Int, row: Row) -> Role {
+  layer = folding.layer(panel, row)
+  is_up = folding.is_inside_up(panel, row) == (face == :inside)
+  if layer == folding.layers() - 1 and is_up { return :front_cover }
+  if layer == 0 and not is_up { return :back_cover }
+  if folding.fold.depth(panel) > 0 { :tucked } else { :inner }
 }

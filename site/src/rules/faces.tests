@@ -1,4 +1,4 @@
-import ./fold { PanelCount, Style }
+import ./fold { Fold, PanelCount, Style }
 import ./layout { divide }
 
 test "a letter fold's narrow panel is on the left outside, and on the right inside" {
@@ -15,7 +15,10 @@ test "a letter fold's narrow panel is on the left outside, and on the right insi
 }
 
 fn roles(style: Style, panels: PanelCount, face: Face) -> List<Role> {
-  List.filled_by(panels, panel => role(Fold { style, panels }, face, panel))
+  List.filled_by(
+    panels,
+    panel => role(Folding { fold: Fold { style, panels } }, face, panel, :bottom),
+  )
 }
 
 test "the covers are the faces that show when it's folded" {
@@ -26,4 +29,31 @@ test "the covers are the faces that show when it's folded" {
   expect roles(:zigzag, 3, :outside) == [:front_cover, :inner, :inner]
   expect roles(:zigzag, 3, :inside) == [:inner, :inner, :back_cover]
   expect roles(:zigzag, 4, :outside) == [:front_cover, :inner, :inner, :back_cover]
+}
+
+// The front covers, and then the back ones.
+fn covers(style: Style, panels: PanelCount, cross: CrossFold) -> List<Text> {
+  folding = Folding { fold: Fold { style, panels }, cross }
+  [Role.front_cover, :back_cover].map(cover => {
+    var names = List<Text>()
+    for face in Face.all {
+      for (panel, row) in folding.panels() {
+        if role(folding, face, panel, row) != cover { continue }
+        names.push("{face.name} {cross.panel_name(panel, row)}")
+      }
+    }
+
+    names.join(", ")
+  })
+}
+
+test "a halved sheet's covers are what shows on the finished piece" {
+  expect covers(:half, 2, :halve_first) == ["outside A2", "outside B2"]
+  expect covers(:roll, 3, :halve_first) == ["outside A2", "outside B2"]
+  expect covers(:zigzag, 3, :halve_first) == ["outside A2", "outside C1"]
+  expect covers(:gate, 4, :halve_first) == ["outside B2", "outside C2"]
+  expect covers(:zigzag, 3, :halve_last) == ["outside A2", "outside A1"]
+  expect covers(:zigzag, 4, :halve_last) == ["outside A2", "outside A1"]
+  expect covers(:gate, 3, :halve_last) == ["outside A2, outside C2", "outside A1, outside C1"]
+  expect covers(:gate, 4, :halve_last) == ["outside B2", "outside B1"]
 }

@@ -123,8 +123,13 @@ fn Plan.through_bleed(self, at: Int, far_edge: Int) -> Int {
 // A rectangle on a face, measured from the top left corner of the trimmed sheet.
 pub data Area { left: Int, top: Int, width: Int, height: Int }
 
-pub fn Plan.panel_area(self, span: Span) -> Area {
-  Area { left: span.left, top: 0, width: span.right - span.left, height: @height }
+pub fn Plan.panel_area(self, span: Span, row: Row) -> Area {
+  Area {
+    left: span.left,
+    top: @row_top(row),
+    width: span.right - span.left,
+    height: @row_height(row),
+  }
 }
 
 pub fn Plan.trim_area(self) -> Area {
@@ -140,16 +145,16 @@ pub fn Plan.bleed_area(self) -> Area {
 }
 
 // Where text is clear of the knife and the creases. It's none if the margins leave no room.
-pub fn Plan.safe_area(self, span: Span) -> Area? {
-  claim (result is none) == (min(span.right - span.left, @height) <= 2 * @safe_margin)
+pub fn Plan.safe_area(self, span: Span, row: Row) -> Area? {
+  claim (result is none) == (min(span.right - span.left, @row_height(row)) <= 2 * @safe_margin)
   claim if result is some(area) {
     area.left == span.left + @safe_margin
       and area.left + area.width == span.right - @safe_margin
-      and area.top == @safe_margin
-      and area.top + area.height == @height - @safe_margin
+      and area.top == @row_top(row) + @safe_margin
+      and area.top + area.height == @row_top(row) + @row_height(row) - @safe_margin
   }
 
-  safe = @panel_area(span).inset(@safe_margin)
+  safe = @panel_area(span, row).inset(@safe_margin)
   if safe.width > 0 and safe.height > 0 { safe } else { none }
 }
 

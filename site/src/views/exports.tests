@@ -155,3 +155,23 @@ test "a halved sheet's template has each stretch, out to the edge of the bleed" 
     "x1='19700' x2='30000' y1='21000' y2='21000' {mountain}",
   ]
 }
+
+fn labels(template: Str) -> List<Text> {
+  template.split_text("<text ").list()[1..].map(it => "{(it.cut('>').1 else "").cut('<').0}")
+}
+
+test "a halved sheet's template has a safe area and a label for each panel" {
+  tab = open_map("Gate", 3)
+  tab.click("Outside template (SVG)")
+  template = tab.downloads()[0].text()
+  expect template.contains("<rect x='10900' y='500' width='20200' height='13850'>")
+  expect template.contains("<rect x='10900' y='15350' width='20200' height='13850'>")
+  expect labels(template) == [
+    "C1: Back cover", "104 × 148.5 mm",
+    "B1: Inner page", "212 × 148.5 mm",
+    "A1: Back cover", "104 × 148.5 mm",
+    "C2: Front cover", "104 × 148.5 mm",
+    "B2: Inner page", "212 × 148.5 mm",
+    "A2: Front cover", "104 × 148.5 mm",
+  ]
+}

@@ -16,8 +16,9 @@ figure :global(.zoomable-buttons) { inset: auto 0 100% auto; scale: 0.85; transf
 }
 
 text { font-size: 15px; text-anchor: middle; fill: var(--foreground) }
-.width, .position { font-weight: 600 }
-.position { fill: var(--crease-text) }
+.width, .height, .position, .from-top { font-weight: 600 }
+.position, .from-top { fill: var(--crease-text) }
+.from-top.last { text-anchor: start }
 .edge { font-size: 14px; font-weight: 400; fill: var(--muted-foreground) }
 .letter { font: 700 34px var(--font-heading); fill: var(--ink) }
 .role { font-size: 14px; fill: var(--ink); dominant-baseline: middle }

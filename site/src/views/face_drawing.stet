@@ -1,7 +1,7 @@
 // Both faces of the flat sheet, as dimensioned drawings.
 import extra/zoomable { Zoomable }
 import ../rules/faces { Face, Span, creases, role, spans }
-import ../rules/fold { letter }
+import ../rules/folding { Row }
 import ../rules/plan { Area, Plan }
 
 const sheet_width = 540.0
@@ -12,7 +12,8 @@ data Scale { across: F64, down: F64 }
 
 fn scale_for(plan: Plan) -> Scale {
   across = sheet_width / F64(plan.layout.sheet)
-  Scale { across, down: across.clamp(130.0 / F64(plan.height), 860.0 / F64(plan.height)) }
+  shortest = if plan.cross.is_halved() { 320.0 } else { 130.0 }
+  Scale { across, down: across.clamp(shortest / F64(plan.height), 860.0 / F64(plan.height)) }
 }
 
 fn Scale.x(self, ticks: Int) -> F64 { F64(ticks) * @across }
@@ -34,7 +35,8 @@ pub view Faces(plan: Plan) {
 view FaceDrawing(plan: Plan, face: Face) {
   scale = scale_for(plan)
   height = scale.y(plan.height)
-  (pad_x, pad_y) = (scale.x(plan.bleed) + 30.0, scale.y(plan.bleed) + 40.0)
+  pad_x = scale.x(plan.bleed) + if plan.cross.is_halved() { 36.0 } else { 30.0 }
+  pad_y = scale.y(plan.bleed) + 40.0
 
   <figure class="face {face.name}">
     <figcaption>
@@ -49,14 +51,20 @@ view FaceDrawing(plan: Plan, face: Face) {
         aria-label="The {face.name} face. Its figures are in the table of measurements."
       >
         <Rectangle class="bleed" area={plan.bleed_area()} scale={scale}/>
-        for span in spans(plan.layout, face) {
-          <Panel plan={plan} face={face} span={span} scale={scale}/>
+        for row in plan.cross.rows() {
+          for span in spans(plan.layout, face) {
+            <Panel plan={plan} face={face} span={span} row={row} scale={scale}/>
+          }
         }
         <Rectangle class="trim" area={plan.trim_area()} scale={scale}/>
         <Creases plan={plan} face={face} scale={scale}/>
-        <text class="edge" transform="translate({18.0 - pad_x} {height / 2.0}) rotate(-90)">
-          {plan.unit.show(plan.height)}
-        </text>
+        if plan.cross.is_halved() {
+          <RowFigures plan={plan} scale={scale}/>
+        } else {
+          <text class="edge" transform="translate({18.0 - pad_x} {height / 2.0}) rotate(-90)">
+            {plan.unit.show(plan.height)}
+          </text>
+        }
       </svg>
     </Zoomable>
   </figure>
@@ -72,29 +80,51 @@ view Rectangle(area: Area, scale: Scale, ...rect) {
   />
 }
 
-// A panel, with its name in the middle and its width above it.
-view Panel(plan: Plan, face: Face, span: Span, scale: Scale) {
+// A panel, with its name in the middle. One at the sheet's top has its width above it.
+view Panel(plan: Plan, face: Face, span: Span, row: Row, scale: Scale) {
   (left, right) = (scale.x(span.left), scale.x(span.right))
-  (middle_x, middle_y) = ((left + right) / 2.0, scale.y(plan.height) / 2.0)
+  area = plan.panel_area(span, row)
+  (middle_x, middle_y) = ((left + right) / 2.0, scale.y(area.top) + scale.y(area.height) / 2.0)
   above = -scale.y(plan.bleed) - 12.0
   is_narrow = plan.layout.widths.any(width => scale.x(width) < 105.0)
 
   <g class="panel panel-{span.panel}">
-    <Rectangle class="paper" area={plan.panel_area(span)} scale={scale}/>
-    if plan.safe_area(span) is some(safe) { <Rectangle class="safe" area={safe} scale={scale}/> }
+    <Rectangle class="paper" area={area} scale={scale}/>
+    if plan.safe_area(span, row) is some(safe) {
+      <Rectangle class="safe" area={safe} scale={scale}/>
+    }
     <text class="letter" x={middle_x} y={middle_y - if is_narrow { 32.0 } else { 0.0 }}>
-      {letter(span.panel)}
+      {plan.cross.panel_name(span.panel, row)}
     </text>
     <text
       class="role"
       transform="translate({middle_x} {middle_y + 22.0}) rotate({if is_narrow { -90 } else { 0 }})"
     >
-      {role(plan.layout.fold, face, span.panel).label}
+      {role(plan.folding(), face, span.panel, row).label}
     </text>
-    <path class="dimension" d="M{left} {above - 4.0} v8 m0 -4 H{right} m0 -4 v8"/>
-    <text class="width" x={middle_x} y={above - 8.0}>
-      {plan.unit.number(span.right - span.left)}
+    if area.top == 0 {
+      <path class="dimension" d="M{left} {above - 4.0} v8 m0 -4 H{right} m0 -4 v8"/>
+      <text class="width" x={middle_x} y={above - 8.0}>{plan.unit.number(area.width)}</text>
+    }
+  </g>
+}
+
+// The rows' heights on the left, and the cross crease's distance from the top edge on the right.
+view RowFigures(plan: Plan, scale: Scale) {
+  (left, right) = (-scale.x(plan.bleed) - 12.0, sheet_width + scale.x(plan.bleed) + 20.0)
+  crease = plan.row_top(:bottom)
+
+  for row in plan.cross.rows() {
+    (top, height) = (scale.y(plan.row_top(row)), scale.y(plan.row_height(row)))
+    <path class="dimension" d="M{left - 4.0} {top} h8 m-4 0 v{height} m-4 0 h8"/>
+    <text class="height" transform="translate({left - 8.0} {top + height / 2.0}) rotate(-90)">
+      {plan.unit.number(plan.row_height(row))}
     </text>
+  }
+  <g transform="translate({right} 0) rotate(-90)">
+    <text class="edge from-top">"0"</text>
+    <text class="from-top" x={-scale.y(crease)}>{plan.unit.number(crease)}</text>
+    <text class="edge from-top last" x={-scale.y(plan.height)}>{plan.unit.show(plan.height)}</text>
   </g>
 }
 

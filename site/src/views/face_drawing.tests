@@ -1,5 +1,5 @@
 import test_tabs { BrowserTab, css, open_tab, wait }
-import ./settings { open_halved_menu, open_map }
+import ./settings { enter, open_halved_menu, open_map }
 
 with test_tabs
 
@@ -79,4 +79,17 @@ test "halved last, it's the cross crease that changes" {
     == ["105 74.25", "315 74.25", "105 222.75", "315 222.75", "52.50 148.50", "262.50 148.50"]
   expect drawn_at(tab, :inside, "mountain")
     == ["210 74.25", "210 222.75", "157.50 148.50", "367.50 148.50"]
+}
+
+test "both faces name the panels by their rows, and measure the rows from the top" {
+  tab = open_halved_menu()
+  expect tab.texts(css(".outside .letter")) == ["C1", "B1", "A1", "C2", "B2", "A2"]
+  expect tab.texts(css(".inside .letter")) == ["A1", "B1", "C1", "A2", "B2", "C2"]
+  expect tab.texts(css(".outside .role"))
+    == ["Tucks in", "Inner page", "Inner page", "Tucks in", "Back cover", "Front cover"]
+  enter(tab, "Height", "297.01")
+  for face in Face.all {
+    expect tab.texts(css(".{face.name} .height")) == ["148.5", "148.51"]
+    expect tab.texts(css(".{face.name} .from-top")) == ["0", "148.5", "297.01 mm"]
+  }
 }

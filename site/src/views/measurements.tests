@@ -1,5 +1,5 @@
 import test_tabs { css, open_tab }
-import ./settings { enter }
+import ./settings { enter, open_halved_menu }
 
 with test_tabs
 
@@ -15,4 +15,21 @@ test "the table gives each panel's place on both faces" {
     "D", "71.5 mm", "0 to 71.5 mm", "225.5 to 297 mm", "63.5 × 202 mm",
   ]
   expect tab.texts(css(".sum")) == ["76 + 76 + 73.5 + 71.5 = 297 mm"]
+}
+
+test "with a cross fold, it gives the size and place of each panel in both rows" {
+  tab = open_halved_menu()
+  expect tab.texts(css(".measurements th")) == [
+    "Panel", "Panel size", "Outside, from left", "Inside, from left", "From top", "Safe for text",
+  ]
+  expect tab.texts(css(".measurements td")) == [
+    "A1", "100 × 210 mm", "197 to 297 mm", "0 to 100 mm", "0 to 210 mm", "90 × 200 mm",
+    "B1", "100 × 210 mm", "97 to 197 mm", "100 to 200 mm", "0 to 210 mm", "90 × 200 mm",
+    "C1", "97 × 210 mm", "0 to 97 mm", "200 to 297 mm", "0 to 210 mm", "87 × 200 mm",
+    "A2", "100 × 210 mm", "197 to 297 mm", "0 to 100 mm", "210 to 420 mm", "90 × 200 mm",
+    "B2", "100 × 210 mm", "97 to 197 mm", "100 to 200 mm", "210 to 420 mm", "90 × 200 mm",
+    "C2", "97 × 210 mm", "0 to 97 mm", "200 to 297 mm", "210 to 420 mm", "87 × 200 mm",
+  ]
+  enter(tab, "Height", "297.01")
+  expect tab.texts(css(".sum")) == ["100 + 100 + 97 = 297 mm", "148.5 + 148.51 = 297.01 mm"]
 }

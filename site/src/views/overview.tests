@@ -38,3 +38,16 @@ test "a typed allowance is used as typed, and the buckling warning follows the c
   tab.click("Halve last")
   expect tab.count(css(".advice p")) == 0
 }
+
+test "rows too short to fold or to write on get warnings, even if only the top one is" {
+  tab = open_halved_menu()
+  enter(tab, "Height", "76.2")
+  expect tab.count(css(".advice p")) == 0
+  enter(tab, "Height", "76.19")
+  too_short = "Many folding machines can’t make a panel under 38.1 mm tall."
+  expect tab.texts(css(".advice p")) == [too_short]
+  enter(tab, "Height", "80.01")
+  enter(tab, "Safe margin", "20")
+  expect tab.texts(css(".advice p")) == ["The safe margin leaves no room for text on A1, B1, C1."]
+  expect tab.count(css(".inside rect.safe")) == 3
+}

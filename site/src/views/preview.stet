@@ -26,7 +26,7 @@ pub view Preview(plan: Plan) {
   <div class="preview">
     <svg viewBox="-270 -160 540 320" role="img" aria-label="The flyer, standing on a table">
       for wall in walls(plan, @progress, 500.0, 300.0) {
-        <Leaf wall={wall} purpose={role(plan.layout.fold, wall.face, wall.panel)}/>
+        <Leaf wall={wall} purpose={role(plan.folding(), wall.face, wall.panel, :bottom)}/>
       }
     </svg>
     <div class="controls">
