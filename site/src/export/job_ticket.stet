@@ -33,16 +33,23 @@ fn face_lines(plan: Plan, face: Face) -> List<Text> {
   opening: List<Text> = ["", heading, "Panels: {widths.join(", ")}"]
   if not plan.cross.is_halved() { return opening + ["Folds at: {folds(plan, face, :bottom)}"] }
 
+  turned = plan.upside_down(face)
   cross_at = plan.unit.show(plan.row_top(:bottom))
   stretches = cross_stretches(plan.layout, plan.cross, face).map(it => {
     "{plan.unit.number(it.span.left)} to {plan.unit.show(it.span.right)} ({bend(it.is_valley)})"
   })
 
   opening + [
+    "Named: {names(plan, face, :top)} above, and {names(plan, face, :bottom)} below",
     "Top row folds at: {folds(plan, face, :top)}",
     "Bottom row folds at: {folds(plan, face, :bottom)}",
     "Cross fold, {cross_at} from the top trimmed edge: {stretches.join(", ")}",
+    "Upside down: {if turned.is_empty() { "nothing" } else { turned.join(", ") }}",
   ]
+}
+
+fn names(plan: Plan, face: Face, row: Row) -> Text {
+  spans(plan.layout, face).map(span => plan.cross.panel_name(span.panel, row)).join(", ")
 }
 
 fn folds(plan: Plan, face: Face, row: Row) -> Text {

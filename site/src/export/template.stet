@@ -1,7 +1,7 @@
 // One face at its true size, as an SVG file to lay artwork over. Its coordinates are ticks.
 import markup
 
-import ../rules/faces { Face, Span, role, spans }
+import ../rules/faces { Face, Span, is_upside_down, role, spans }
 import ../rules/folding { Row }
 import ../rules/length { millimeter }
 import ../rules/plan { Area, FoldLine, Plan }
@@ -16,7 +16,8 @@ pub fn svg(plan: Plan, face: Face) -> Text {
   width = "{unit.number(page.width)}{unit.symbol}"
   height = "{unit.number(page.height)}{unit.symbol}"
   rows = plan.cross.rows()
-  safe_areas = rows.flat_map(row => panels.filter_map(span => plan.safe_area(span, row))).map(area => rectangle(area))
+  safe = rows.flat_map(row => panels.filter_map(span => plan.safe_area(span, row)))
+  safe_areas = safe.map(area => rectangle(area))
   folds = plan.fold_lines(face).map(line => fold_line(plan, line))
   labels = rows.flat_map(row => panels.map(span => label(plan, face, span, row)))
   drawing: Html = """
@@ -54,10 +55,12 @@ fn label(plan: Plan, face: Face, span: Span, row: Row) -> Html {
   }
 
   // There's more to say in less room, so it goes on several short lines.
-  lines: List<Text> = ["{name}: {purpose}", plan.unit.show_size(area.width, area.height)]
-  size = min(area.width / 14, area.height / 10)
-  texts = List.filled_by(lines.size, i => text(x, y + i * size * 3 / 2, size, lines[i]))
-  "<g>{texts}</g>"
+  size = min(area.width / 13, area.height / 10)
+  title = text(x, y, size, "{name}: {purpose}")
+  measure = text(x, y + size * 3 / 2, size, plan.unit.show_size(area.width, area.height))
+  if not is_upside_down(plan.folding(), face, span.panel, row) { return "{title}{measure}" }
+  mark = text(x, y - size * 2, size, "↓ Upside down ↓")
+  "<g fill='#cf2c26' font-weight='bold'>{mark}</g>{title}{measure}"
 }
 
 fn text(x: Int, y: Int, size: Int, words: Str) -> Html {

@@ -134,3 +134,12 @@ pub fn role(folding: Folding, face: Face, panel: Int, row: Row) -> Role {
   if layer == 0 and not is_up { return :back_cover }
   if folding.fold.depth(panel) > 0 { :tucked } else { :inner }
 }
+
+// Whether a panel's artwork has to be turned, to be upright when it's read.
+pub fn is_upside_down(folding: Folding, face: Face, panel: Int, row: Row) -> Bool {
+  match folding.cross {
+    :uncrossed => false
+    :halve_first => face == :outside and row == :top
+    :halve_last => role(folding, face, panel, row) == :back_cover
+  }
+}

@@ -1,6 +1,6 @@
 // A design, worked out in ticks of its unit. Every figure and drawing comes from one of these.
 import ./design { Design }
-import ./faces { Face, Span, creases, cross_stretches }
+import ./faces { Face, Span, creases, cross_stretches, is_upside_down, spans }
 import ./folding { CrossFold, Folding, Row }
 import ./layout { Layout, divide, none_is_narrower }
 import ./length { Ticks, Unit, millimeter }
@@ -90,6 +90,14 @@ pub fn Plan.folded_height(self) -> Int {
   claim result == if @cross == :uncrossed { @height } else { (@height + 1) / 2 }
 
   @row_height(:bottom)
+}
+
+// The names of a face's upside-down panels, from left to right.
+pub fn Plan.upside_down(self, face: Face) -> List<Text> {
+  @cross.rows().flat_map(row => {
+    turned = spans(@layout, face).filter(it => is_upside_down(@folding(), face, it.panel, row))
+    turned.map(it => @cross.panel_name(it.panel, row))
+  })
 }
 
 // One stretch of crease on a face, measured from the top left corner of the trimmed sheet.

@@ -99,15 +99,19 @@ test "the printer gets a halved sheet's rows, the order of its folds, and every 
 
     Outside (front), from the left trimmed edge
     Panels: 97 mm, 100 mm, 100 mm
+    Named: C1, B1, A1 above, and C2, B2, A2 below
     Top row folds at: 97 mm (valley), 197 mm (valley)
     Bottom row folds at: 97 mm (mountain), 197 mm (mountain)
     Cross fold, 210 mm from the top trimmed edge: 0 to 97 mm (mountain), 97 to 197 mm (mountain), 197 to 297 mm (mountain)
+    Upside down: C1, B1, A1
 
     Inside (back), from the left trimmed edge
     Panels: 100 mm, 100 mm, 97 mm
+    Named: A1, B1, C1 above, and A2, B2, C2 below
     Top row folds at: 100 mm (mountain), 200 mm (mountain)
     Bottom row folds at: 100 mm (valley), 200 mm (valley)
     Cross fold, 210 mm from the top trimmed edge: 0 to 100 mm (valley), 100 to 200 mm (valley), 200 to 297 mm (valley)
+    Upside down: nothing
     """
 }
 
@@ -126,15 +130,19 @@ test "the printer is told when the cross fold comes last" {
 
     Outside (front), from the left trimmed edge
     Panels: 104 mm, 212 mm, 104 mm
+    Named: C1, B1, A1 above, and C2, B2, A2 below
     Top row folds at: 104 mm (mountain), 316 mm (mountain)
     Bottom row folds at: 104 mm (mountain), 316 mm (mountain)
     Cross fold, 148.5 mm from the top trimmed edge: 0 to 104 mm (mountain), 104 to 316 mm (valley), 316 to 420 mm (mountain)
+    Upside down: C1, A1
 
     Inside (back), from the left trimmed edge
     Panels: 104 mm, 212 mm, 104 mm
+    Named: A1, B1, C1 above, and A2, B2, C2 below
     Top row folds at: 104 mm (valley), 316 mm (valley)
     Bottom row folds at: 104 mm (valley), 316 mm (valley)
     Cross fold, 148.5 mm from the top trimmed edge: 0 to 104 mm (valley), 104 to 316 mm (mountain), 316 to 420 mm (valley)
+    Upside down: nothing
     """
 }
 
@@ -167,9 +175,9 @@ test "a halved sheet's template has a safe area and a label for each panel" {
   expect template.contains("<rect x='10900' y='500' width='20200' height='13850'>")
   expect template.contains("<rect x='10900' y='15350' width='20200' height='13850'>")
   expect labels(template) == [
-    "C1: Back cover", "104 × 148.5 mm",
+    "↓ Upside down ↓", "C1: Back cover", "104 × 148.5 mm",
     "B1: Inner page", "212 × 148.5 mm",
-    "A1: Back cover", "104 × 148.5 mm",
+    "↓ Upside down ↓", "A1: Back cover", "104 × 148.5 mm",
     "C2: Front cover", "104 × 148.5 mm",
     "B2: Inner page", "212 × 148.5 mm",
     "A2: Front cover", "104 × 148.5 mm",

@@ -22,6 +22,9 @@ text { font-size: 15px; text-anchor: middle; fill: var(--foreground) }
 .edge { font-size: 14px; font-weight: 400; fill: var(--muted-foreground) }
 .letter { font: 700 34px var(--font-heading); fill: var(--ink) }
 .role { font-size: 14px; fill: var(--ink); dominant-baseline: middle }
+.halved .role { font-size: 17px }
+.upside-down rect { fill: var(--ink) }
+.upside-down text { font-size: 16px; font-weight: 600; fill: #fff; dominant-baseline: middle }
 .dimension { fill: none; stroke: var(--muted-foreground) }
 
 rect.bleed { fill: var(--bleed) }

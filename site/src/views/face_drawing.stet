@@ -1,6 +1,6 @@
 // Both faces of the flat sheet, as dimensioned drawings.
 import extra/zoomable { Zoomable }
-import ../rules/faces { Face, Span, creases, role, spans }
+import ../rules/faces { Face, Role, Span, creases, is_upside_down, role, spans }
 import ../rules/folding { Row }
 import ../rules/plan { Area, Plan }
 
@@ -30,6 +30,14 @@ pub view Faces(plan: Plan) {
     <li><span class="key valley"></span>"Valley fold: closes toward you"</li>
     <li><span class="key mountain"></span>"Mountain fold: bends away"</li>
   </ul>
+  for face in Face.all {
+    turned = plan.upside_down(face)
+    if turned.is_empty() { continue }
+    <p class="turned-list">
+      <strong>"Upside down on the {face.name}: {turned.join(", ")}."</strong>
+      " Turn that artwork 180°, so that it’s upright once it’s folded."
+    </p>
+  }
 }
 
 view FaceDrawing(plan: Plan, face: Face) {
@@ -38,7 +46,7 @@ view FaceDrawing(plan: Plan, face: Face) {
   pad_x = scale.x(plan.bleed) + if plan.cross.is_halved() { 36.0 } else { 30.0 }
   pad_y = scale.y(plan.bleed) + 40.0
 
-  <figure class="face {face.name}">
+  <figure class="face {face.name}" class.halved={plan.cross.is_halved()}>
     <figcaption>
       <strong>{face.label}</strong>
       " the {face.side} of the sheet"
@@ -86,25 +94,50 @@ view Panel(plan: Plan, face: Face, span: Span, row: Row, scale: Scale) {
   area = plan.panel_area(span, row)
   (middle_x, middle_y) = ((left + right) / 2.0, scale.y(area.top) + scale.y(area.height) / 2.0)
   above = -scale.y(plan.bleed) - 12.0
-  is_narrow = plan.layout.widths.any(width => scale.x(width) < 105.0)
+
+  // Words that wouldn't fit across every panel run up them, and the name moves up to make room.
+  words_length = if plan.cross.is_halved() { 125.0 } else { 105.0 }
+  is_narrow = plan.layout.widths.any(width => scale.x(width) < words_length)
 
   <g class="panel panel-{span.panel}">
     <Rectangle class="paper" area={area} scale={scale}/>
     if plan.safe_area(span, row) is some(safe) {
       <Rectangle class="safe" area={safe} scale={scale}/>
     }
-    <text class="letter" x={middle_x} y={middle_y - if is_narrow { 32.0 } else { 0.0 }}>
-      {plan.cross.panel_name(span.panel, row)}
-    </text>
-    <text
-      class="role"
-      transform="translate({middle_x} {middle_y + 22.0}) rotate({if is_narrow { -90 } else { 0 }})"
-    >
-      {role(plan.folding(), face, span.panel, row).label}
-    </text>
+    <g transform="translate({middle_x} {middle_y})">
+      <PanelLabel
+        name={plan.cross.panel_name(span.panel, row)}
+        purpose={role(plan.folding(), face, span.panel, row)}
+        name_y={if is_narrow { 20.5 - words_length / 2.0 } else { 0.0 }}
+        is_narrow={is_narrow}
+        is_turned={is_upside_down(plan.folding(), face, span.panel, row)}
+      />
+    </g>
     if area.top == 0 {
       <path class="dimension" d="M{left} {above - 4.0} v8 m0 -4 H{right} m0 -4 v8"/>
       <text class="width" x={middle_x} y={above - 8.0}>{plan.unit.number(area.width)}</text>
+    }
+  </g>
+}
+
+// An upside-down panel has its name turned as its artwork has to be, and a tag that says so.
+view PanelLabel(name: Text, purpose: Role, name_y: F64, is_narrow: Bool, is_turned: Bool) {
+  role_y = if is_narrow and is_turned { -14.0 } else { 0.0 }
+
+  <text
+    class="letter"
+    y={name_y}
+    transform="rotate({if is_turned { 180 } else { 0 }} 0 {name_y - 11.0})"
+  >
+    {name}
+  </text>
+  <g transform="translate(0 22) rotate({if is_narrow { -90 } else { 0 }})">
+    <text class="role" y={role_y}>{purpose.label}</text>
+    if is_turned {
+      <g class="upside-down" transform="translate(0 {role_y + 24.0})">
+        <rect x="-56" y="-12" width="112" height="23" rx="5"/>
+        <text>"Upside down"</text>
+      </g>
     }
   </g>
 }

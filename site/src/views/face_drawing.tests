@@ -93,3 +93,26 @@ test "both faces name the panels by their rows, and measure the rows from the to
     expect tab.texts(css(".{face.name} .from-top")) == ["0", "148.5", "297.01 mm"]
   }
 }
+
+fn marked(tab: BrowserTab, face: Face) -> List<Text> {
+  tagged = tab.texts(css(".{face.name} .panel:has(.upside-down) .letter"))
+  expect tab.texts(css(".{face.name} .letter[transform^='rotate(180']")) == tagged
+  tagged
+}
+
+test "halved first, the outside's top row is marked upside down" {
+  tab = open_halved_menu()
+  expect marked(tab, :outside) == ["C1", "B1", "A1"] and marked(tab, :inside).is_empty()
+  expect tab.texts(css(".turned-list strong")) == ["Upside down on the outside: C1, B1, A1."]
+  tab.click("None")
+  expect tab.count(css(".upside-down, .turned-list")) == 0
+}
+
+test "halved last, only the back cover is" {
+  tab = open_map("Zigzag", 4)
+  expect marked(tab, :outside) == ["A1"] and marked(tab, :inside).is_empty()
+  tab.click("Gate")
+  expect marked(tab, :outside) == ["B1"]
+  tab.click("3 panels")
+  expect marked(tab, :outside) == ["C1", "A1"]
+}
