@@ -57,7 +57,7 @@ pub view Measurements(plan: Plan) {
   live columns = [data_table.column("letter", "Panel", has_data: false)] + headings(plan)
     .map(((field, heading)) => data_table.column(field, heading, sortable: false, numeric: true))
   live rows = plan.folding().panels().map(((panel, row)) => panel_row(plan, panel, row))
-  live table = data_table.table(@rows, row => "{row.panel}", @columns)
+  live table = data_table.table(@rows, row => row.name, @columns)
 
   <data_table.Table table={@table} label="Measurements" class="measurements">
     view cell(row, field) {
