@@ -112,4 +112,7 @@ figcaption strong { margin-right: 0.25rem; color: var(--foreground) }
   .settings, .toolbar, .segmented, .zoomable-buttons { display: none }
   .masthead, .workbench { display: block; padding: 0 0.75rem 1rem }
   .results > section { padding: 0; border: 0; break-inside: avoid }
+
+  /* Paper can't be scrolled, so a table that's too wide has to wrap. */
+  .measurements :is(th, td) { white-space: normal }
 }

@@ -13,6 +13,9 @@ figure :global(.zoomable-buttons) { inset: auto 0 100% auto; scale: 0.85; transf
 /* Paper can't be panned, so it gets the whole face. The zoom is an inline style. */
 @media print {
   figure :global(.zoomable-picture) { scale: none !important; translate: none !important; transition: none }
+
+  /* An upright A3 or Tabloid would otherwise run off the foot of the page. */
+  .halved svg[role="img"] { max-height: 80vh }
 }
 
 text { font-size: 15px; text-anchor: middle; fill: var(--foreground) }

@@ -116,3 +116,33 @@ test "halved last, only the back cover is" {
   tab.click("3 panels")
   expect marked(tab, :outside) == ["C1", "A1"]
 }
+
+// Inches make the longest figures.
+fn open_sixteen_panels(height: Str) -> BrowserTab {
+  tab = open_map("Zigzag", 8)
+  tab.click("Halve first")
+  enter(tab, "Height", height)
+  tab.click("in")
+  tab
+}
+
+test "on a phone, 16 panels' words and figures keep clear of each other" {
+  set_time_limit(120s)
+  tab = open_sixteen_panels(each("50.8", "297", "1524"))
+  tab.resize(340, 700)
+  expect not tab.overflows_horizontally(css("html"))
+  boxes = tab.bounding_boxes(css(".outside svg[role=img] text"))
+  expect boxes.size == 62
+  for i, one in boxes { expect not boxes[..i].any(other => one.overlaps(other)) }
+}
+
+// This is what's inside the margins of both A4 and US Letter.
+test "a halved face fits on a printed page, and the table keeps its columns" {
+  set_time_limit(120s)
+  tab = open_sixteen_panels("650")
+  tab.resize(718, 980)
+  tab.set_printing(true)
+  expect tab.bounding_boxes(css(".face")).all(it => it.height < 900.0)
+  cells = tab.bounding_boxes(css(".measurements td"))
+  expect cells.size == 96 and cells.all(it => it.x + it.width <= 718.0)
+}
