@@ -2,6 +2,7 @@
 // and y toward the reader, who sees the inside when it's flat and the cover when it's folded.
 import math { pi }
 import ../rules/fold { Fold }
+import ../rules/folding { Folding, Row }
 
 // By this much progress every crease is bent a little, so that the piece could stand on a table.
 pub const standing = 0.25
@@ -41,6 +42,15 @@ pub fn trace_edge(
   }
 
   centered(strips)
+}
+
+// One row of the finished piece, seen from the end that the cross crease leaves open. Each panel
+// lies straight above or below its twin in the other row, on a layer of its own.
+pub fn folded_row(folding: Folding, row: Row, widths: [F64], gap: F64) -> List<Strip> {
+  trace_edge(folding.fold, widths, gap).map(it => {
+    y = gap * (F64(folding.layer(it.panel, row)) - F64(folding.layers() - 1) / 2.0)
+    Strip { panel: it.panel, from: Point { x: it.from.x, y }, to: Point { x: it.to.x, y } }
+  })
 }
 
 // A crease's angle, which is positive for a valley.
@@ -102,8 +112,8 @@ pub fn folded_path(strips: [Strip], panel: Int) -> Text {
 }
 
 // How far left and right a folded piece reaches, with its creases.
-pub fn folded_extent(strips: [Strip]) -> (F64, F64) {
-  ends = strips.map(strip => folded_ends(strips, strip.panel))
+pub fn folded_extent(rows: [List<Strip>]) -> (F64, F64) {
+  ends = rows.flat_map(strips => strips.map(strip => folded_ends(strips, strip.panel)))
   bounds(ends.map(it => it.0.x) + ends.map(it => it.1.x))
 }
 

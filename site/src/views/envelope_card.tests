@@ -1,4 +1,4 @@
-import test_tabs { css, open_tab }
+import test_tabs { BrowserTab, css, open_tab }
 import ./settings { enter, inside_widths, open_halved_menu, open_map }
 
 with test_tabs
@@ -144,4 +144,35 @@ test "the bottom row's odd 0.01 mm counts against the clearance" {
   enter(tab, "Height", "297.01")
   expect tab.texts(css(".verdict")) == ["Custom doesn’t fit"]
   expect tab.texts(css(".gaps .danger")) == ["Along the panels: it needs 0.01 mm more room."]
+}
+
+// The end view's paths are in the order of the panels' names, and each runs level after its "L".
+fn layers_drawn(tab: BrowserTab) -> Text {
+  names = ["A1", "B1", "C1", "A2", "B2", "C2"]
+  levels = List.filled_by(names.size, i => {
+    path = tab.attribute(css(".folded path:nth-of-type({i + 1})"), "d") else panic("it's a path")
+    y = (path.cut('L').1 else "").words().list()[1].to_float() else panic("it's a number")
+    (y.to_int_clamped(-100, 100), i)
+  })
+
+  levels.sorted().map(((_, i)) => "{names[i]}").join(", ")
+}
+
+test "the end view has both rows' layers, in their real order" {
+  (choice, layers) =
+    each(("Halve first", "A2, A1, C2, C1, B1, B2"), ("Halve last", "A2, C2, B2, B1, C1, A1"))
+  tab = open_halved_menu()
+  tab.click(choice)
+  expect tab.texts(css(".end-view figcaption")) == ["End view with layers {layers} spread apart"]
+  expect layers_drawn(tab) == layers
+}
+
+test "both drawings show a halved flyer at its finished size" {
+  tab = open_halved_menu()
+  sleeve = tab.bounding_box(css(".end-view .envelope"))
+  folded = tab.bounding_box(css(".end-view .folded"))
+  expect (folded.width / sleeve.width * 110.0 - 100.0).abs() < 1.0
+  envelope = tab.bounding_box(css(".flat-view .envelope"))
+  piece = tab.bounding_box(css(".flat-view .piece"))
+  expect (piece.width / envelope.width * 220.0 - 210.0).abs() < 1.0
 }

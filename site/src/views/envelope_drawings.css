@@ -11,7 +11,7 @@ text { font-size: 13px; text-anchor: middle; fill: var(--foreground) }
 .flap { fill: none; stroke: #a88549; stroke-dasharray: 4 3 }
 .piece { fill: var(--panel-color); fill-opacity: 0.3; stroke: var(--panel-color) }
 .others { fill: #fffdf8; stroke: #2d262255 }
-.folded :global(path) { stroke: var(--panel-color); stroke-width: 4.5 }
+.folded :global(path) { stroke: var(--panel-color) }
 
 @media (max-width: 34rem) {
   .end-view text { font-size: 19px }

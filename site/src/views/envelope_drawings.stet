@@ -1,6 +1,5 @@
 // The folded piece in its envelope, from the end and from the back.
-import ../geometry/profile { folded_extent, trace_edge }
-import ../rules/folding { Folding }
+import ../geometry/profile { folded_extent, folded_row }
 import ../rules/mailing { Mailing }
 import ../rules/plan { Plan }
 import ./folded_edge { FoldedEdge }
@@ -16,7 +15,7 @@ pub view EndView(plan: Plan, mailing: Mailing) {
   <figure class="end-view">
     <figcaption>
       <strong>"End view"</strong>
-      " with layers {Folding { fold: plan.layout.fold }.stack().join(", ")} spread apart"
+      " with layers {plan.folding().stack().join(", ")} spread apart"
     </figcaption>
     <svg
       viewBox="-275 -110 550 220"
@@ -31,7 +30,7 @@ pub view EndView(plan: Plan, mailing: Mailing) {
       <Folded
         plan={plan}
         width={width}
-        height={if has_more { 52.0 } else { 64.0 }}
+        height={stack_height(plan.cross.is_halved(), has_more)}
         y={if has_more { -15.0 } else { 0.0 }}
       />
       if has_more {
@@ -48,6 +47,14 @@ pub view EndView(plan: Plan, mailing: Mailing) {
   </figure>
 }
 
+// Twice the layers need all the room that the sleeve has.
+table stack_height(is_halved: Bool, has_more: Bool) -> F64 {
+  false | false => 64.0
+  false | true => 52.0
+  true | false => 92.0
+  true | true => 62.0
+}
+
 // A sleeve that's level as far as its shoulders, and pinched at its edges.
 fn sleeve_path(edge: F64, shoulder: F64) -> Text {
   bend = (edge * 2.0 + shoulder) / 3.0
@@ -60,7 +67,9 @@ fn spread_widths(plan: Plan, width: F64, gap: F64) -> List<F64> {
   fold = plan.layout.fold
   var widths = plan.layout.widths.map(ticks => F64(ticks) * width / F64(plan.layout.widest()))
   if fold.panels == 2 { return widths }
-  bulge = gap * F64((fold.layer(2) - fold.layer(1)).abs()) / 2.0
+  folding = plan.folding()
+  depths = plan.cross.rows().map(row => (folding.layer(2, row) - folding.layer(1, row)).abs())
+  bulge = gap * F64(depths.max() else panic("a sheet has a row")) / 2.0
   for end in [0, fold.panels - 1] {
     if fold.depth(end) == 0 { widths[end] += bulge }
   }
@@ -69,18 +78,19 @@ fn spread_widths(plan: Plan, width: F64, gap: F64) -> List<F64> {
 }
 
 view Folded(plan: Plan, width: F64, height: F64, y: F64) {
-  fold = plan.layout.fold
-  gap = min(height / F64(fold.layers() - 1), 26.0)
+  folding = plan.folding()
+  gap = min(height / F64(folding.layers() - 1), 26.0)
   widths = spread_widths(plan, width, gap)
 
   // With its bulging creases, the drawing has to be squeezed back to its true width.
-  (left, right) = folded_extent(trace_edge(fold, widths, gap))
+  (left, right) = folded_extent(plan.cross.rows().map(row => folded_row(folding, row, widths, gap)))
 
   <FoldedEdge
     class="folded"
-    fold={fold}
+    folding={folding}
     widths={widths}
     gap={gap}
+    stroke-width={min(gap * 0.625, 4.5)}
     transform="scale({width / (right - left)} 1) translate({-(left + right) / 2.0} {y})"
   />
 }

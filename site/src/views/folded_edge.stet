@@ -1,13 +1,15 @@
-import ../geometry/profile { folded_path, trace_edge }
-import ../rules/fold { Fold, Style }
+import ../geometry/profile { folded_path, folded_row }
+import ../rules/fold { Style }
+import ../rules/folding { Folding }
 
 // A folded piece seen end on, centered on the origin, with its layers `gap` apart.
-pub view FoldedEdge(fold: Fold, widths: List<F64>, gap: F64, ...g) {
-  strips = trace_edge(fold, widths, gap)
-
+pub view FoldedEdge(folding: Folding, widths: List<F64>, gap: F64, ...g) {
   <g fill="none" ...>
-    for strip in strips {
-      <path class="panel panel-{strip.panel}" d={folded_path(strips, strip.panel)}/>
+    for row in folding.cross.rows() {
+      strips = folded_row(folding, row, widths, gap)
+      for strip in strips {
+        <path class="panel panel-{strip.panel}" d={folded_path(strips, strip.panel)}/>
+      }
     }
   </g>
 }
@@ -20,7 +22,7 @@ pub view StyleIcon(style: Style) {
 
   <svg viewBox="-32 -14 64 28" width="64" aria-hidden="true">
     <FoldedEdge
-      fold={fold}
+      folding={Folding { fold }}
       widths={widths}
       gap={if fold.layers() == 2 { 10.0 } else { 5.5 }}
       stroke="currentColor"
