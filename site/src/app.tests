@@ -73,11 +73,9 @@ test "any saved design can be drawn" (design: Design) {
   expect tab.value("Width") == design.unit.number(design.ticks(:width))
   if tab.is_visible("These panels don’t fit") { return }
   rows = if design.cross_fold == :uncrossed { 1 } else { 2 }
-  for part in [".outside .panel", ".inside .panel", ".folded path", ".swatch"] {
+  for part in [".outside .panel", ".inside .panel", ".leaf", ".folded path", ".swatch"] {
     expect tab.count(css(part)) == design.fold.panels * rows
   }
-
-  expect tab.count(css(".leaf")) == design.fold.panels
 }
 
 test "clicking and typing at random breaks nothing" {

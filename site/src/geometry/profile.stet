@@ -12,6 +12,9 @@ pub data Point { x: F64, y: F64 }
 // One panel's edge. `from` is the end that's on the left when the inside is showing.
 pub data Strip { key panel: Int, from: Point, to: Point }
 
+pub fn Point.plus(self, other: Point) -> Point { Point { x: @x + other.x, y: @y + other.y } }
+pub fn Point.opposite(self) -> Point { Point { x: -@x, y: -@y } }
+
 fn Point.moved(self, heading: F64, distance: F64) -> Point {
   Point { x: @x + heading.cos() * distance, y: @y + heading.sin() * distance }
 }

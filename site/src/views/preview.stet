@@ -1,8 +1,7 @@
 // A mock menu that folds and unfolds.
 import ../geometry/profile { standing }
-import ../geometry/scene { Wall, walls }
+import ../geometry/scene { Leaf, leaves }
 import ../rules/faces { Role, role }
-import ../rules/fold { letter }
 import ../rules/plan { Plan }
 
 const folding_milliseconds = 2600.0
@@ -25,8 +24,12 @@ pub view Preview(plan: Plan) {
 
   <div class="preview">
     <svg viewBox="-270 -160 540 320" role="img" aria-label="The flyer, standing on a table">
-      for wall in walls(plan, @progress, 500.0, 300.0) {
-        <Leaf wall={wall} purpose={role(plan.folding(), wall.face, wall.panel, :bottom)}/>
+      for leaf in leaves(plan, @progress, 500.0, 300.0) key (leaf.panel, leaf.row) {
+        <PrintedLeaf
+          leaf={leaf}
+          name={plan.cross.panel_name(leaf.panel, leaf.row)}
+          purpose={role(plan.folding(), leaf.face, leaf.panel, leaf.row)}
+        />
       }
     </svg>
     <div class="controls">
@@ -46,15 +49,17 @@ pub view Preview(plan: Plan) {
 }
 
 // The artwork is drawn in units that make every panel at least 100 wide and 150 high.
-view Leaf(wall: Wall, purpose: Role) {
-  unit = min(wall.width / 100.0, wall.height / 150.0)
-  (width, height) = (wall.width / unit, wall.height / unit)
-  (across, down) = (wall.right.x - wall.left.x, wall.right.y - wall.left.y)
+view PrintedLeaf(leaf: Leaf, name: Text, purpose: Role) {
+  unit = min(leaf.width / 100.0, leaf.height / 150.0)
+  (width, height) = (leaf.width / unit, leaf.height / unit)
+  (corner, across, down) = (leaf.corner, leaf.across, leaf.down)
+  slope = (if across.x < 0.0 { -across.y } else { across.y }) / leaf.width
+  lean = down.x.abs() / leaf.height
 
   <g
-    class="leaf panel panel-{wall.panel}"
+    class="leaf panel panel-{leaf.panel}"
     class.cover={purpose is :front_cover | :back_cover}
-    transform="matrix({across / width} {down / width} 0 {unit} {wall.left.x} {wall.left.y})"
+    transform="matrix({across.x / width} {across.y / width} {down.x / height} {down.y / height} {corner.x} {corner.y})"
   >
     <rect class="stock" width={width} height={height}/>
     if purpose == :front_cover {
@@ -62,13 +67,13 @@ view Leaf(wall: Wall, purpose: Role) {
     } else {
       <MenuArt width={width} height={height}/>
     }
-    <text class="mark" x={width / 2.0} y={height - 12.0}>{letter(wall.panel)}</text>
-    // The light comes from the left, so a panel is darker the more it faces right.
+    <text class="mark" x={width / 2.0} y={height - 12.0}>{name}</text>
+    // The light comes from the left, so a panel is darker the more it faces right, or leans over.
     <rect
       class="shade"
       width={width}
       height={height}
-      opacity={max(0.03 - down / wall.width * 0.45, 0.0)}
+      opacity={max(0.03 - slope * 0.45, 0.0) + lean * 0.5}
     />
   </g>
 }

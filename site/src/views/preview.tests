@@ -24,3 +24,14 @@ test "a fold can be reversed partway, or taken over by the slider" {
   wait(3s)
   expect tab.value("How far it’s folded") == "0.5"
 }
+
+test "a cross fold ends with both rows stacked in their real order" {
+  tab = open_tab("/")
+  tab.click("Halve first")
+  tab.click("Fold it")
+  wait(3s)
+  expect tab.texts(css(".leaf .mark")) == ["B2", "B1", "C1", "C2", "A1", "A2"]
+  tab.click("Halve last")
+  expect tab.texts(css(".leaf .mark")) == ["A1", "C1", "B1", "B2", "C2", "A2"]
+  expect tab.texts(css(".leaf .title")) == ["Menu"]
+}
