@@ -57,4 +57,6 @@ fn folds(plan: Plan, face: Face, row: Row) -> Text {
   in_row.map(crease => "{plan.unit.show(crease.at)} ({bend(crease.is_valley)})").join(", ")
 }
 
-fn bend(is_valley: Bool) -> Str { if is_valley { "valley" } else { "mountain" } }
+fn bend(is_valley: Bool) -> Str {
+  if is_valley { "valley" } else { "mountain" }
+}

@@ -15,9 +15,9 @@ pub fn warnings(design: Design, plan: Plan) -> List<Text> {
     found.push("This paper may buckle with an allowance under {unit.show(suggested)}.")
   }
 
-  crowded = plan.folding().panels().filter(
-    ((panel, row)) => plan.safe_area(span(layout, :inside, panel), row) is none
-  )
+  crowded = plan.folding()
+    .panels()
+    .filter(((panel, row)) => plan.safe_area(span(layout, :inside, panel), row) is none)
   if not crowded.is_empty() {
     names = crowded.map(((panel, row)) => plan.cross.panel_name(panel, row)).join(", ")
     found.push("The safe margin leaves no room for text on {names}.")

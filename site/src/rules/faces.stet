@@ -1,4 +1,5 @@
 // Where the panels and creases are on each face, measured from that face's left trimmed edge.
+import ./fold { PanelIndex }
 import ./folding { CrossFold, Folding, Row }
 import ./layout { Layout }
 
@@ -127,7 +128,9 @@ pub proof fn panels_mirror(layout: Layout, panel: Size) {
 }
 
 // The covers are whatever shows on the top and on the underside of the finished piece.
-pub fn role(folding: Folding, face: Face, panel: Int, row: Row) -> Role {
+pub fn role(folding: Folding, face: Face, panel: Size, row: Row) -> Role {
+  claim never panics
+
   layer = folding.layer(panel, row)
   is_up = folding.is_inside_up(panel, row) == (face == :inside)
   if layer == folding.layers() - 1 and is_up { return :front_cover }
@@ -135,8 +138,25 @@ pub fn role(folding: Folding, face: Face, panel: Int, row: Row) -> Role {
   if folding.fold.depth(panel) > 0 { :tucked } else { :inner }
 }
 
+// The front cover is the bottom half of the style's own, and halved last, its top half is the back.
+pub proof fn covers_are_halved(folding: Folding, face: Face, panel: PanelIndex, row: Row) {
+  require folding.cross != :uncrossed and panel < folding.fold.panels
+
+  spec was_front = face == :outside and folding.fold.layer(panel) == folding.fold.layers() - 1
+  spec now = role(folding, face, panel, row)
+  claim (now == :front_cover) == (was_front and row == :bottom)
+  claim if folding.cross == :halve_last { (now == :back_cover) == (was_front and row == :top) }
+
+  // The harm to rule out: a cover that's on its head. The top row hangs down once it's folded over.
+  claim if now is :front_cover | :back_cover {
+    is_upside_down(folding, face, panel, row) == (row == :top)
+  }
+}
+
 // Whether a panel's artwork has to be turned, to be upright when it's read.
-pub fn is_upside_down(folding: Folding, face: Face, panel: Int, row: Row) -> Bool {
+pub fn is_upside_down(folding: Folding, face: Face, panel: Size, row: Row) -> Bool {
+  claim never panics
+
   match folding.cross {
     :uncrossed => false
     :halve_first => face == :outside and row == :top

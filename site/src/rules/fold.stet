@@ -49,7 +49,9 @@ pub fn Fold.is_valley(self, crease: Int) -> Bool {
 }
 
 // How many panels lie under this one, when the folded piece is on a table with its cover up.
-pub fn Fold.layer(self, panel: Int) -> Int {
+pub fn Fold.layer(self, panel: Size) -> Int {
+  claim never panics
+
   match @style {
     :half | :zigzag => @panels - 1 - panel
     :roll => if panel % 2 == 1 { panel / 2 } else { @panels - 1 - panel / 2 }

@@ -2,7 +2,9 @@
 //
 // The page runs none of this. It folds a Layout on paper, by its widths and the order of its layers
 // alone, so it's a check on the list of what tucks in.
+import ./faces { creases, cross_stretches }
 import ./fold { PanelIndex, full_cover, wraps_around }
+import ./folding { CrossFold, Folding, Row }
 import ./layout { Layout }
 
 // Where an edge lands. Panel 0 runs from edge 0 to edge 1, and each crease turns the paper back.
@@ -54,4 +56,100 @@ pub proof fn layers_are_single(layout: Layout, one: PanelIndex, other: PanelInde
   require layout.fold.layer(one) == layout.fold.layer(other)
   claim right_of(layout, one) <= left_of(layout, other)
     or right_of(layout, other) <= left_of(layout, one)
+}
+
+// The rest is about both rows at once. A panel lands in the same place in each, but on its own
+// layer.
+pub spec fn is_between(layer: Int, one: Int, other: Int) -> Bool {
+  min(one, other) < layer < max(one, other)
+}
+
+// Each crease joins a pair of layers. Two at the same edge would have to cut through each other if
+// each had just one of its layers inside the other.
+pub spec fn are_tangled(one: (Int, Int), other: (Int, Int)) -> Bool {
+  min(one.0, one.1) < min(other.0, other.1) < max(one.0, one.1) < max(other.0, other.1)
+}
+
+// A stretch of a style's crease, bent as it's drawn, turns the paper over and leads to the next
+// panel's layer. A valley leads up from a face that's up.
+pub proof fn folds_as_drawn(layout: Layout, cross: CrossFold, crease: PanelIndex, row: Row) {
+  require crease < layout.fold.panels - 1 and cross.rows().has(row)
+
+  spec folding = Folding { fold: layout.fold, cross }
+  spec is_inside_up = folding.is_inside_up(crease, row)
+  spec rises = folding.layer(crease + 1, row) > folding.layer(crease, row)
+  claim folding.is_inside_up(crease + 1, row) != is_inside_up
+  claim rises == (creases(layout, cross, :inside, row)[crease].is_valley == is_inside_up)
+}
+
+// So does a stretch of the cross crease.
+pub proof fn halves_as_drawn(layout: Layout, cross: CrossFold, panel: PanelIndex) {
+  require cross != :uncrossed and panel < layout.fold.panels
+
+  spec folding = Folding { fold: layout.fold, cross }
+  spec is_inside_up = folding.is_inside_up(panel, :bottom)
+  spec rises = folding.layer(panel, :top) > folding.layer(panel, :bottom)
+  claim folding.is_inside_up(panel, :top) != is_inside_up
+  claim rises == (cross_stretches(layout, cross, :inside)[panel].is_valley == is_inside_up)
+}
+
+// A style's creases go to the left and right edges by turns, and none cuts through another there.
+pub proof fn creases_nest(folding: Folding, one: PanelIndex, other: PanelIndex) {
+  require one < folding.fold.panels - 1 and other < folding.fold.panels - 1
+  require one % 2 == other % 2
+  claim every row in folding.cross.rows() {
+    every other_row in folding.cross.rows() {
+      not are_tangled(
+        (folding.layer(one, row), folding.layer(one + 1, row)),
+        (folding.layer(other, other_row), folding.layer(other + 1, other_row)),
+      )
+    }
+  }
+}
+
+// Nor do the cross crease's stretches, which all go to the top edge.
+pub proof fn cross_stretches_nest(folding: Folding, one: PanelIndex, other: PanelIndex) {
+  require folding.cross != :uncrossed and one < folding.fold.panels and other < folding.fold.panels
+  claim not are_tangled(
+    (folding.layer(one, :top), folding.layer(one, :bottom)),
+    (folding.layer(other, :top), folding.layer(other, :bottom)),
+  )
+}
+
+// A panel stops an allowance short of a crease that's folded around it, whichever rows they're in.
+// That leaves out the crease's own two letters, since a doubled sheet goes round a bend as one.
+pub proof fn rows_clear_creases(
+  layout: Layout,
+  cross: CrossFold,
+  crease: PanelIndex,
+  crease_row: Row,
+  panel: PanelIndex,
+  row: Row,
+) {
+  require crease < layout.fold.panels - 1 and panel < layout.fold.panels
+  require panel != crease and panel != crease + 1
+
+  spec folding = Folding { fold: layout.fold, cross }
+  spec is_inside = is_between(
+    folding.layer(panel, row),
+    folding.layer(crease, crease_row),
+    folding.layer(crease + 1, crease_row),
+  )
+  spec bend = edge_at(layout, crease + 1)
+  claim not is_inside
+    or if bend == right_of(layout, crease) {
+      right_of(layout, panel) + layout.allowance <= bend
+    } else {
+      bend + layout.allowance <= left_of(layout, panel)
+    }
+}
+
+// A cross fold only leaves two panels on one layer if they already lay side by side in one row.
+pub proof fn rows_share_no_layer(folding: Folding, one: PanelIndex, other: PanelIndex) {
+  require folding.cross != :uncrossed and one < folding.fold.panels and other < folding.fold.panels
+  claim folding.layer(one, :top) != folding.layer(other, :bottom)
+  claim every row: Row {
+    (folding.layer(one, row) == folding.layer(other, row))
+      == (folding.fold.layer(one) == folding.fold.layer(other))
+  }
 }

@@ -64,7 +64,9 @@ pub fn Folding.is_cross_valley(self, panel: Int) -> Bool {
 }
 
 // How many panels lie under this one, when the folded piece is on a table with its cover up.
-pub fn Folding.layer(self, panel: Int, row: Row) -> Int {
+pub fn Folding.layer(self, panel: Size, row: Row) -> Int {
+  claim never panics
+
   in_style = @fold.layer(panel)
   match @cross {
     :uncrossed => in_style

@@ -50,9 +50,9 @@ pub view EndView(plan: Plan, mailing: Mailing) {
 // Twice the layers need all the room that the sleeve has.
 table stack_height(is_halved: Bool, has_more: Bool) -> F64 {
   false | false => 64.0
-  false | true => 52.0
-  true | false => 92.0
-  true | true => 62.0
+  false | true  => 52.0
+  true  | false => 92.0
+  true  | true  => 62.0
 }
 
 // A sleeve that's level as far as its shoulders, and pinched at its edges.
