@@ -2,7 +2,7 @@
 
 A calculator for folded flyers and menus. It narrows the panels that tuck inside others, and gives the panel widths and fold positions for both sides of the sheet. It runs in the browser, with no server.
 
-1. Choose a fold (half, roll, zigzag, gate, double parallel or wrapped zigzag), the number of panels, the sheet and the paper. Drag the slider to watch it fold.
+1. Choose a fold (half, roll, zigzag, gate, double parallel or wrapped zigzag), the number of panels, any cross fold, the sheet and the paper. Drag the slider to watch it fold.
 2. Read the folds, safe text areas and bleed from the two faces. Download either face as a true-size SVG template, or copy the measurements for your printer.
 3. See it end on in its envelope, with its weight and its postage band.
 
@@ -59,7 +59,7 @@ These are proved for every design, in site/src/rules.
 |-|-|
 | The panel widths add up exactly to the trimmed sheet, and each is above zero. | `Layout`, `work_out` |
 | A panel that tucks inside another is narrower by at least the allowance, which is never zero. | `Layout`, `work_out` |
-| An allowance that's left blank is at least 1 mm plus three thicknesses. | `work_out` |
+| An allowance that's left blank is at least 1 mm plus three thicknesses, or six if the sheet is halved first. | `work_out` |
 | Panels that don't tuck in are equal, to within 0.01 mm or 0.0001 in. | `Layout` |
 | A gate's flaps match, and each stops at least the allowance short of the middle. | `Layout` |
 | A sheet that's at least 30 times as wide as the allowance plus the rounding step can always be divided. So can a narrower one, if these rules can be kept with no panel under 0.02 mm or 0.0002 in. | `divide`, `work_out`, `divides_if_possible` |
@@ -69,12 +69,21 @@ These are proved for every design, in site/src/rules.
 | Once it's folded | Claims |
 |-|-|
 | No panel sticks out past the cover, so the piece is no wider than its widest panel. | `stays_within_cover`, `folds_to_widest` |
-| A panel stops at least the allowance short of any crease that's folded around it, such as the spine, and is that much narrower than both of that crease's panels. This goes by the order of the layers, so it also checks the list of what tucks in. | `clears_creases`, `nothing_buckles` |
-| The piece is no thicker than the layers that are counted for it. | `Fold.layers`, `layers_are_single` |
+| In each row, a panel stops at least the allowance short of any crease that's folded around it, such as the spine, and is that much narrower than both of that crease's panels. This goes by the order of the layers, so it also checks the list of what tucks in. | `clears_creases`, `nothing_buckles` |
+| The piece is no thicker than the layers that are counted for it. | `Fold.layers`, `layers_are_single`, `Folding.layers`, `rows_share_no_layer` |
+| Each stretch of crease, bent the way that's given for it, leads to the layer that's given for the next panel. No two stretches cut through each other. | `folds_as_drawn`, `halves_as_drawn`, `creases_nest`, `cross_stretches_nest` |
+
+| With a cross fold | Claims |
+|-|-|
+| The rows add up exactly to the trimmed height. They're equal, but for an odd 0.01 mm or 0.0001 in that goes to the bottom one. | `rows_fill_sheet` |
+| Where two creases cross, three of the four stretches bend one way and one the other. | `crossings_are_three_to_one` |
+| A panel also stops the allowance short of the other row's creases that are folded around it. That leaves out those at its own edges, since a doubled sheet bends as one. | `rows_clear_creases` |
+| The front cover is the bottom half of the style's, and halved last, the top half is the back cover. A cover is upside down if, and only if, it's in the top row. | `covers_are_halved` |
+| The piece that's tried in the envelope is as tall as the bottom row, and has twice the layers. | `pack`, `Plan.folded_height`, `Folding.layers` |
 
 | The two faces | Claims |
 |-|-|
-| The back's folds mirror the front's, and a valley on one is a mountain on the other. | `faces_mirror` |
+| The back's folds mirror the front's, and a stretch that's a valley on one is a mountain on the other. | `faces_mirror`, `cross_stretches_mirror` |
 | Each lettered panel has its own width, and is in the mirrored place on the other face. The places that are worked out for the table are the same as those for the drawings. | `span`, `spans`, `panels_mirror` |
 | A safe area is the safe margin in from each edge of its panel. | `Plan.safe_area` |
 | The artwork reaches past all four trimmed edges by the bleed. | `Plan.bleed_area` |
@@ -99,17 +108,19 @@ These are proved for every design, in site/src/rules.
 - They take the sheet, the envelope, the allowance and the clearance to the nearest 0.01 mm or 0.0001 in. Against figures with more digits, a clearance can be short by up to 0.015 mm, and an allowance by 0.005 mm.
 - They fold ideal paper, whose creases take up no width. Only the allowance and the clearance make room for a real bend.
 - They take the order and number of each style's layers as given, along with the tables of sheets, papers, envelopes and bands, the weight and thickness of an envelope's paper, and the usual bleed, safe margin and clearance. The tests' figures for those tables haven't been checked against published ones.
-- Most claims are about calls that return, and overflows and indexes that aren't proved safe are checked at run time. `work_out` is proved to return, as are `Fold.tucks_inside` and `Fold.depth`, on which the tuck rules rest. `stet prove` lists no function as assumed.
+- Most claims are about calls that return, and overflows and indexes that aren't proved safe are checked at run time. `work_out` is proved to return, as are the functions that give each panel's tuck, layer and role. `stet prove` lists no function as assumed.
 
 ### Only tested
 
-- The order of each style's layers, and which way each crease bends. The tests fold every style geometrically, on every standard sheet and on generated designs. On the standard sheets, they also check that no panel passes through another on the way.
+- That each style has the layers and creases that its name implies. The proofs only show that those agree with each other. The tests fold every style geometrically, on every standard sheet and on generated designs. On the standard sheets, they also check that no panel passes through another on the way.
 - That panels are rounded to the ruler, and give up little more than they have to.
 - That a weight isn't too high, that a letter gets a band if it can have one, and that it's the cheapest. Each carrier's size and weight limits are tried from both sides.
-- The standard sizes, the usual margins, reading and writing lengths, which panels are named as covers, and the warnings.
+- The standard sizes, the usual margins, reading and writing lengths, and the warnings.
+- Which panels are the covers without a cross fold, which is the back cover when it's halved first, and which panels besides the covers are upside down.
+- Turning the stretches of crease into lines, and the order in which the model makes its folds.
 - All that the page shows, draws, saves, shares and exports. Page tests compare its figures with ones that were worked out by hand.
 
-A test checks that zooming doesn't change the printout. Otherwise it and dark mode have only been looked at, and the templates haven't been opened in a design program.
+Tests check that zooming doesn't change the printout, that a halved face and its table fit a printed page, and that a 16-panel zigzag's labels don't overlap on a phone. Otherwise the printout and dark mode have only been looked at, and the templates haven't been opened in a design program.
 
 ## The code
 
