@@ -17,6 +17,10 @@ It's written in Stet, whose pages are experimental, and it has only been tried i
     stet prove          # proves the claims
     stet release        # writes the site to site/dist
 
+## A question for the owner
+
+**Does a panel that tucks in have to be narrower than a short cover?** The page says yes, since the brief has it "always narrower by at least the allowance" than a panel that it's inside. So an A4 roll of three with a short cover of 10 mm is 96.5, 106.5 and 94 mm. To clear the spine, C would only have to be narrower than B, and could be about 101 mm. It matters most in a double parallel, whose inner crease ends up the strip's width farther from the spine, so that the two can't be made in one fold.
+
 ## Cross folds
 
 Any style can also be halved from top to bottom, so that an A3 menu goes in a DL. The default is None, which is also how a save or a link from before cross folds opens.
@@ -32,6 +36,17 @@ Any style can also be halved from top to bottom, so that an A3 menu goes in a DL
 - **Covers.** The front cover is the bottom half of the style's. The back cover is whatever shows on the back.
 - **Safe areas** keep the safe margin from the cross crease too. The warnings about room for text and about folding machines cover the rows' heights.
 - **The piece** is as tall as the bottom row, has twice the layers and weighs the same. An envelope passes if, and only if, it has clearance in both directions with every layer counted.
+
+## Short covers
+
+The front cover can stop up to 25.4 mm (1 in) short of the open edge, so that a strip shows beside it. Gate hides the field, and ignores its figure. Blank means 0, which changes no figure, and is how a save or a link from before short covers opens.
+
+- **Panel A** is narrower than B by at least that figure, and once it's folded, it stops at least that far short of the open edge. With a cross fold, A1 and A2 both do. The covers are the same panels as without it.
+- **The other panels** share the rest of the sheet. A zigzag's match B. Those that tuck in are narrower than both A and B by at least the allowance.
+- **Rounding only widens the strip.** Unlike the other lengths, the figure is rounded up to 0.01 mm or 0.0001 in, so 10 mm shows as 0.3938 in. Where the panels are rounded to the ruler, it goes up to the next mark. A half or a zigzag may add an odd 0.01 mm or 0.0001 in.
+- **The piece** includes the strip, so it's as wide as B, and the envelope and postage go by that.
+- **The printer's note** says that the cover is meant to be short, and gives the real difference.
+- **A sheet that's too narrow** gets "These panels don't fit", with the short cover among the things to reduce.
 
 ## What the owner has settled
 
