@@ -27,6 +27,9 @@ pub fn Style.description(self) -> Str {
   }
 }
 
+// A gate's flaps have to match, so neither can stop short.
+pub fn Style.takes_short_cover(self) -> Bool { self != :gate }
+
 pub data Fold { style: Style, panels: PanelCount } where style.fewest <= panels <= style.most
 
 pub Style is Json
@@ -96,7 +99,7 @@ pub spec fn wraps_around(fold: Fold, crease: PanelIndex, panel: PanelIndex) -> B
   min(one, other) < fold.layer(panel) < max(one, other)
 }
 
-// The cover that spans the whole folded piece.
+// The cover that spans the whole folded piece, unless it's made to stop short.
 pub spec fn full_cover(fold: Fold) -> Int {
   claim fold.layer(result) == 0 or fold.layer(result) == fold.layers() - 1
 

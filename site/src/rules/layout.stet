@@ -9,6 +9,8 @@ pub type Layout {
   pub readonly fold: Fold,
   pub readonly sheet: Ticks,
   pub readonly allowance: Ticks,
+  // This is what was asked for. Rounding may leave a wider strip.
+  pub readonly short_cover: Ticks,
   pub readonly widths: List<Int>,
 }
   claim @widths.size == @fold.panels
@@ -17,16 +19,27 @@ pub type Layout {
   claim @widths.sum() == @sheet
   // A panel that tucks inside another is narrower by at least the allowance.
   claim tucks_are_narrower(@fold, @widths, @allowance)
-  // From the cover on, no panel is wider than the one before, so none can fold out past it.
-  claim never_widens(@widths, full_cover(@fold))
-  // Panels that don't tuck in are equal, apart from a tick that wouldn't divide.
+  // A short cover is narrower than panel B by at least what was asked for.
+  claim if @short_cover > 0 {
+    @fold.style != :gate and @widths[0] + @short_cover <= @widths[1]
+  }
+  // From the full panel on, none is wider than the one before, so none can fold out past it.
+  claim never_widens(@widths, full_panel(@fold, @short_cover))
+  // Panels that don't tuck in or stop short are equal, apart from a tick that wouldn't divide.
   claim every panel in 0..@widths.size {
-    if @fold.depth(panel) == 0 { @widths[panel] >= @widths[full_cover(@fold)] - 1 }
+    if @fold.depth(panel) == 0 and (panel > 0 or @short_cover == 0) {
+      @widths[panel] >= @widths[full_panel(@fold, @short_cover)] - 1
+    }
   }
   // A gate's flaps match, and each stops at least an allowance short of the middle.
   claim if @fold.style == :gate {
     @widths[0] == @widths[@widths.size - 1] and 4 * @widths[0] + 2 * @allowance <= @sheet
   }
+
+// The panel that spans the whole folded piece.
+pub spec fn full_panel(fold: Fold, short_cover: Int) -> Int {
+  if short_cover > 0 { 1 } else { full_cover(fold) }
+}
 
 spec fn tucks_are_narrower(fold: Fold, widths: [Int], allowance: Int) -> Bool {
   every inner in 0..widths.size {
@@ -55,37 +68,72 @@ spec fn narrowest_sheet(fold: Fold, allowance: Int) -> Int {
   }
 }
 
+// What a short cover adds to that. B is wider by all of it, and a zigzag's later panels by all but
+// a tick.
+spec fn room_for_strip(fold: Fold, short_cover: Int) -> Int {
+  short_cover + if fold.style == :zigzag { (fold.panels - 2) * max(short_cover - 1, 0) } else { 0 }
+}
+
 // No way of dividing a narrower sheet keeps the rules and gives every panel two ticks.
 pub proof fn none_is_narrower(layout: Layout) {
   require every width in layout.widths { width >= 2 }
-  claim layout.sheet >= narrowest_sheet(layout.fold, layout.allowance)
+  claim layout.sheet
+    >= narrowest_sheet(layout.fold, layout.allowance)
+      + room_for_strip(layout.fold, layout.short_cover)
 }
 
 // Where panels tuck in, they're made whole multiples of `step` as far as the sheet allows. Returns
-// none if the allowances would leave nothing of some panel.
-pub fn divide(fold: Fold, sheet: Ticks, allowance: Ticks, step: Step) -> Layout? {
+// none if the allowances or the short cover would leave nothing of some panel.
+pub fn divide(
+  fold: Fold,
+  sheet: Ticks,
+  allowance: Ticks,
+  step: Step,
+  short_cover: Ticks = 0,
+) -> Layout? {
+  require short_cover == 0 or fold.style.takes_short_cover()
   claim if result is some(made) {
-    made.fold == fold and made.sheet == sheet and made.allowance == allowance
+    made.fold == fold
+      and made.sheet == sheet
+      and made.allowance == allowance
+      and made.short_cover == short_cover
   }
 
-  claim if sheet >= 30 * (allowance + step) { result is not none }
-  claim if sheet >= narrowest_sheet(fold, allowance) { result is not none }
+  spec rest = sheet - room_for_strip(fold, short_cover)
+  claim if rest >= 30 * (allowance + step) { result is not none }
+  claim if rest >= narrowest_sheet(fold, allowance) { result is not none }
 
-  divide_in_steps(fold, sheet, allowance, step) else divide_in_steps(fold, sheet, allowance, 1)
+  divide_in_steps(fold, sheet, allowance, step, short_cover)
+    else divide_in_steps(fold, sheet, allowance, 1, short_cover)
 }
 
-fn divide_in_steps(fold: Fold, sheet: Ticks, allowance: Ticks, step: Step) -> Layout? {
+fn divide_in_steps(
+  fold: Fold,
+  sheet: Ticks,
+  allowance: Ticks,
+  step: Step,
+  short_cover: Ticks,
+) -> Layout? {
+  require short_cover == 0 or fold.style.takes_short_cover()
+
   widths = match fold.style {
-    :half | :zigzag => share_evenly(sheet, fold.panels)
+    :half | :zigzag => even_widths(fold, sheet, short_cover)
     :gate => gate_widths(fold, sheet, allowance, step)
-    :roll | :parallel | :wrapped => stepped_widths(fold, sheet, allowance, step)
+    :roll | :parallel | :wrapped => try tucked_widths(fold, sheet, allowance, step, short_cover)
   }
 
   if widths.any(width => width <= 0) { return none }
-  Layout { fold, sheet, allowance, widths }
+  Layout { fold, sheet, allowance, short_cover, widths }
 }
 
-// The first shares get whatever doesn't divide, so that a cover is never the narrower panel.
+// A short cover gets none of what doesn't divide, which would take a tick off its strip.
+fn even_widths(fold: Fold, sheet: Ticks, short_cover: Ticks) -> List<Int> {
+  if short_cover == 0 { return share_evenly(sheet, fold.panels) }
+  cover = (sheet + short_cover) / fold.panels - short_cover
+  [cover] + share_evenly(sheet - cover, fold.panels - 1)
+}
+
+// The first shares get whatever doesn't divide, so that no panel is wider than the one before.
 fn share_evenly(total: Int, count: Int) -> List<Int> {
   List.filled_by(count, index => share(total, count, index))
 }
@@ -99,6 +147,24 @@ fn gate_widths(fold: Fold, sheet: Ticks, allowance: Ticks, step: Step) -> List<I
   middle = sheet - 2 * flap
   if fold.panels == 3 { return [flap, middle, flap] }
   [flap, share(middle, 2, 0), share(middle, 2, 1), flap]
+}
+
+// The strip is set aside, and then given to B alone. That leaves whatever tucks in narrower than
+// both covers, including the short one.
+fn tucked_widths(
+  fold: Fold,
+  sheet: Ticks,
+  allowance: Ticks,
+  step: Step,
+  short_cover: Ticks,
+) -> List<Int>? {
+  require fold.style is :roll | :parallel | :wrapped
+
+  strip = short_cover.ceil_div(step) * step
+  if strip > sheet { return none }
+  var widths = stepped_widths(fold, sheet - strip, allowance, step)
+  widths[1] += strip
+  widths
 }
 
 // Divides a sheet that's rounded up to whole steps, and takes the excess off the innermost panel,
