@@ -42,12 +42,22 @@ view Page() {
 
 view TooNarrow() {
   design = state.current
+  allowance = design.unit.show(design.ticks(:allowance))
+  short_cover = design.unit.show(design.short_cover_in_use())
 
   <section role="alert">
     <h2>"These panels don’t fit"</h2>
     <p>
-      "With an allowance of {design.unit.show(design.ticks(:allowance))}, nothing is left of the last panel. "
-      "Try fewer panels, a wider sheet or a smaller allowance."
+      if design.short_cover_in_use() == 0 {
+        "With an allowance of {allowance}, nothing is left of the last panel. "
+        "Try fewer panels, a wider sheet or a smaller allowance."
+      } else if design.fold.has_tucks() {
+        "With an allowance of {allowance} and a short cover of {short_cover}, nothing is left of the last panel. "
+        "Try fewer panels, a wider sheet, a smaller allowance or a smaller short cover."
+      } else {
+        "With a short cover of {short_cover}, nothing is left of the front cover. "
+        "Try fewer panels, a wider sheet or a smaller short cover."
+      }
     </p>
   </section>
 }

@@ -22,6 +22,7 @@ pub data Design {
   grammage: Grammage = Stock.silk.grammage,
   fold: Fold = Fold { style: :roll, panels: 3 },
   cross_fold: CrossFold = :uncrossed,
+  short_cover: Margin? = none,
   rounds_to_ruler: Bool = true,
   allowance: Leeway? = none,
   bleed: Margin? = none,
@@ -46,6 +47,7 @@ pub table Measure | label: Str        | least: Nanometers | most: Nanometers {
   height          | "Height"          | 2 * inch          | 60 * inch
   thickness       | "Thickness"       | inch / 1000       | inch / 20
   allowance       | "Tuck allowance"  | inch / 100        | inch / 2
+  short_cover     | "Short cover"     | 0                 | inch
   bleed           | "Bleed"           | 0                 | inch
   safe_margin     | "Safe margin"     | 0                 | inch
   envelope_width  | "Envelope width"  | 2 * inch          | 60 * inch
@@ -58,9 +60,14 @@ pub fn Measure.limits(self, unit: Unit) -> (Int, Int) {
   (@least.ceil_div(unit.tick), @most / unit.tick)
 }
 
+// A short cover is rounded up, since its strip may never be less than was asked for.
+fn Measure.ticks(self, unit: Unit, length: Nanometers) -> Ticks {
+  if self == :short_cover { length.ceil_div(unit.tick) } else { unit.ticks(length) }
+}
+
 // A length as this measure's field shows it.
 pub fn Measure.number(self, unit: Unit, length: Nanometers) -> Text {
-  if self == :thickness { unit.thickness_number(length) } else { unit.number(unit.ticks(length)) }
+  if self == :thickness { unit.thickness_number(length) } else { unit.number(@ticks(unit, length)) }
 }
 
 pub fn Design.entered(self, measure: Measure) -> Nanometers? {
@@ -69,6 +76,7 @@ pub fn Design.entered(self, measure: Measure) -> Nanometers? {
     :height => @height
     :thickness => @thickness
     :allowance => try @allowance
+    :short_cover => try @short_cover
     :bleed => try @bleed
     :safe_margin => try @safe_margin
     :envelope_width => @envelope_width
@@ -83,6 +91,7 @@ pub fn Design.usual(self, measure: Measure) -> Nanometers? {
   match measure {
     :width | :height | :thickness | :envelope_width | :envelope_height => none
     :allowance => @suggested_allowance()
+    :short_cover => 0
     :bleed | :clearance => if is_metric { 3 * millimeter } else { inch / 8 }
     :safe_margin => if is_metric { 5 * millimeter } else { inch / 4 }
   }
@@ -102,14 +111,25 @@ pub fn Design.suggested_allowance(self) -> Nanometers {
 
 // The length in use, in ticks of the design's unit.
 pub fn Design.ticks(self, measure: Measure) -> Ticks {
-  // What's entered always wins over the usual figure, and is taken to the nearest tick.
+  // What's entered always wins over the usual figure, and is taken to the nearest tick, or for a
+  // short cover to the next one up.
   claim if @entered(measure) is some(length) {
-    2 * (result * @unit.tick - length).abs() <= @unit.tick
+    excess = result * @unit.tick - length
+    if measure == :short_cover { 0 <= excess < @unit.tick } else { 2 * excess.abs() <= @unit.tick }
   }
 
   claim never panics
 
-  @unit.ticks(@entered(measure) else @usual(measure) else panic("a blank has a usual length"))
+  length = @entered(measure) else @usual(measure) else panic("a blank has a usual length")
+  measure.ticks(@unit, length)
+}
+
+// A gate ignores the figure, which is kept for the next style.
+pub fn Design.short_cover_in_use(self) -> Ticks {
+  claim result
+    == if @fold.style == :gate or @short_cover is none { 0 } else { @ticks(:short_cover) }
+
+  if @fold.style.takes_short_cover() { @ticks(:short_cover) } else { 0 }
 }
 
 pub data OutOfRange {}
@@ -134,6 +154,7 @@ pub fn Design.enter(edit self, measure: Measure, length: Nanometers?) {
     :height => @height = Side.of(given) else fail OutOfRange {}
     :thickness => @thickness = Thickness.of(given) else fail OutOfRange {}
     :allowance => @allowance = Leeway.of(given) else fail OutOfRange {}
+    :short_cover => @short_cover = Margin.of(given) else fail OutOfRange {}
     :bleed => @bleed = Margin.of(given) else fail OutOfRange {}
     :safe_margin => @safe_margin = Margin.of(given) else fail OutOfRange {}
     :envelope_width => @envelope_width = Side.of(given) else fail OutOfRange {}
@@ -146,6 +167,7 @@ fn Design.clear(edit self, measure: Measure) {
   match measure {
     :width | :height | :thickness | :envelope_width | :envelope_height => fail OutOfRange {}
     :allowance => @allowance = none
+    :short_cover => @short_cover = none
     :bleed => @bleed = none
     :safe_margin => @safe_margin = none
     :clearance => @clearance = none

@@ -46,3 +46,9 @@ test "a turned sheet is still a standard size, and stays turned" {
   design.enter(:width, 9 * inch)
   expect design.sheet_size() is none
 }
+
+test "a short cover is rounded up, both in its field and in use" {
+  design = Design { unit: :inches, short_cover: 10 * millimeter, bleed: 10 * millimeter }
+  expect (design.short_cover_in_use(), design.ticks(:bleed)) == (3938, 3937)
+  expect Measure.short_cover.number(:inches, 10 * millimeter) == "0.3938"
+}

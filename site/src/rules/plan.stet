@@ -15,13 +15,14 @@ pub data Plan {
   safe_margin: Ticks,
 }
 
-// Returns none if the sheet is too narrow for its panels and their allowances.
+// Returns none if the sheet is too narrow for its panels, their allowances and any short cover.
 pub fn work_out(design: Design) -> Plan? {
   claim if result is some(plan) {
     plan.layout.fold == design.fold
       and plan.cross == design.cross_fold
       and plan.layout.sheet == design.ticks(:width)
       and plan.layout.allowance == design.ticks(:allowance)
+      and plan.layout.short_cover == design.short_cover_in_use()
       and plan.height == design.ticks(:height)
       and plan.bleed == design.ticks(:bleed)
       and plan.safe_margin == design.ticks(:safe_margin)
@@ -38,16 +39,21 @@ pub fn work_out(design: Design) -> Plan? {
   }
 
   // Refusing every design would keep the claims above.
-  claim if design.ticks(:width) >= 30 * (design.ticks(:allowance) + design.unit.ruler_mark) {
-    result is not none
-  }
+  spec rest = design.ticks(:width) - (design.fold.panels - 1) * design.short_cover_in_use()
+  claim if rest >= 30 * (design.ticks(:allowance) + design.unit.ruler_mark) { result is not none }
 
   claim never panics
 
   step = if design.rounds_to_ruler { design.unit.ruler_mark } else { 1 }
   Plan {
     unit: design.unit,
-    layout: try divide(design.fold, design.ticks(:width), design.ticks(:allowance), step),
+    layout: try divide(
+      design.fold,
+      design.ticks(:width),
+      design.ticks(:allowance),
+      step,
+      short_cover: design.short_cover_in_use(),
+    ),
     cross: design.cross_fold,
     height: design.ticks(:height),
     bleed: design.ticks(:bleed),
@@ -60,6 +66,7 @@ pub fn work_out(design: Design) -> Plan? {
 pub proof fn divides_if_possible(design: Design, possible: Layout) {
   require possible.fold == design.fold and possible.sheet == design.ticks(:width)
   require possible.allowance == design.ticks(:allowance)
+  require possible.short_cover == design.short_cover_in_use()
   require every width in possible.widths { width >= 2 }
   claim work_out(design) is not none
 

@@ -61,6 +61,12 @@ view FoldSettings() {
         }
       </div>
     </div>
+    if fold.style.takes_short_cover() {
+      <div class="pair">
+        <LengthField measure={:short_cover}/>
+        <small class="muted beside">"Leaves a strip showing beside the front cover."</small>
+      </div>
+    }
   </fieldset>
 }
 

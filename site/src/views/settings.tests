@@ -142,3 +142,82 @@ test "a blank allowance counts six thicknesses only when the sheet is halved fir
   tab.click("Halve last")
   expect tab.attribute("Tuck allowance", "placeholder") == "4 (auto)"
 }
+
+pub fn open_short_cover(style: Str, figure: Str) -> BrowserTab {
+  tab = open_tab("/")
+  tab.click(style)
+  enter(tab, "Short cover", figure)
+  tab
+}
+
+test "a short cover moves the fold on both faces, until it's blank or 0" {
+  tab = open_short_cover("Half", "10")
+  expect inside_widths(tab) == ["143.5", "153.5"]
+  expect tab.texts(css(".inside .position")) == ["0", "143.5", "297"]
+  expect tab.texts(css(".outside .position")) == ["0", "153.5", "297"]
+  enter(tab, "Short cover", each("", "0"))
+  expect inside_widths(tab) == ["148.5", "148.5"]
+}
+
+test "a zigzag's other panels share what a short cover gives up" {
+  tab = open_short_cover("Zigzag", "12")
+  expect inside_widths(tab) == ["91", "103", "103"]
+  expect tab.texts(css(".inside .position")) == ["0", "91", "194", "297"]
+  expect tab.texts(css(".outside .position")) == ["0", "103", "206", "297"]
+  enter(tab, "Short cover", "24")
+  expect inside_widths(tab) == ["83", "107", "107"]
+}
+
+test "a short cover can be a fraction of an inch, and follows the unit" {
+  tab = open_short_cover("Half", "")
+  tab.type("Sheet size", "US Letter")
+  enter(tab, "Short cover", "1/2")
+  expect inside_widths(tab) == ["5.25", "5.75"]
+  tab.click("mm")
+  expect tab.value("Short cover") == "12.7" and inside_widths(tab) == ["133.35", "146.05"]
+}
+
+test "a gate hides the short cover and ignores it, and the next style has it back" {
+  tab = open_short_cover("Half", "10")
+  tab.click("Gate")
+  expect not tab.is_visible("Short cover") and inside_widths(tab) == ["73.5", "150", "73.5"]
+  tab.click("Half")
+  expect tab.value("Short cover") == "10" and inside_widths(tab) == ["143.5", "153.5"]
+}
+
+test "a short cover that's out of range is refused" {
+  tab = open_short_cover("Half", "10")
+  typed = each("26", "-1")
+  enter(tab, "Short cover", typed)
+  expect tab.texts(css(".field small")) == ["Can’t use “{typed}”. Enter 0 to 25.4 mm."]
+  expect tab.value("Short cover") == "10" and inside_widths(tab) == ["143.5", "153.5"]
+}
+
+test "a short cover can leave no room for text on A, and then nothing of A" {
+  tab = open_short_cover("Zigzag", "12")
+  tab.click("8 panels")
+  enter(tab, "Width", "100")
+  expect inside_widths(tab) == ["2", "14", "14", "14", "14", "14", "14", "14"]
+  expect tab.is_visible("The safe margin leaves no room for text on A.")
+  enter(tab, "Short cover", "25")
+  expect tab.is_visible("These panels don’t fit") and inside_widths(tab).is_empty()
+  expect tab.texts(css(".results p")) == [
+    "With a short cover of 25 mm, nothing is left of the front cover. Try fewer panels, a wider sheet or a smaller short cover.",
+  ]
+  enter(tab, "Short cover", "4")
+  expect inside_widths(tab)[..2] == ["9", "13"]
+}
+
+test "a roll that doesn't fit names the short cover only if it has one" {
+  tab = open_short_cover("Roll", "20")
+  tab.click("6 panels")
+  enter(tab, "Width", "100")
+  enter(tab, "Tuck allowance", "10")
+  expect tab.texts(css(".results p")) == [
+    "With an allowance of 10 mm and a short cover of 20 mm, nothing is left of the last panel. Try fewer panels, a wider sheet, a smaller allowance or a smaller short cover.",
+  ]
+  enter(tab, "Short cover", "0")
+  expect tab.texts(css(".results p")) == [
+    "With an allowance of 10 mm, nothing is left of the last panel. Try fewer panels, a wider sheet or a smaller allowance.",
+  ]
+}

@@ -1,6 +1,6 @@
 import test_tabs { BrowserTab, css, open_tab, role, wait }
 
-import ./settings { enter, inside_widths, open_halved_menu }
+import ./settings { enter, inside_widths, open_halved_menu, open_short_cover }
 
 with test_tabs
 
@@ -60,29 +60,58 @@ const old_save = `{"unit":"millimeters","width":297000000,"height":420000000,"th
 
 type Source = saved | earlier | link
 
-test "a design from before cross folds opens with None, and with the figures that it had" {
-  tab = open_halved_menu()
-  match each(Source.all) {
+fn reopen(tab: BrowserTab, source: Source, save: Str, listed_as: Str) {
+  match source {
     :saved => {
-      tab.store(:local, "design", old_save)
+      tab.store(:local, "design", save)
       tab.reload()
     }
     :earlier => {
-      tab.store(:local, "earlier", "\{\"designs\":[{old_save}]\}")
+      tab.store(:local, "earlier", "\{\"designs\":[{save}]\}")
       tab.reload()
       tab.click("Earlier designs")
-      tab.click("Roll fold, 3 panels, 297 × 420 mm, 150 gsm")
+      tab.click(listed_as)
     }
     :link => {
-      link: Href = "/?design={old_save}"
+      link: Href = "/?design={save}"
       tab.visit("{link}")
     }
   }
+}
 
+test "a design from before cross folds opens with None, and with the figures that it had" {
+  tab = open_halved_menu()
+  reopen(tab, each(Source.all), old_save, "Roll fold, 3 panels, 297 × 420 mm, 150 gsm")
   expect tab.texts(css(".cross [aria-pressed=true]")) == ["None"]
   expect inside_widths(tab) == ["99.5", "99.5", "98"]
   expect tab.texts(css(".facts dd"))
     == ["99.5 × 420 mm", "303 × 426 mm", "at least 1.5 mm", "C4 doesn’t fit", "about 34.2 g"]
+}
+
+test "a short cover comes back after a reload, from its link, and from Earlier designs" {
+  tab = open_short_cover("Half", "10")
+  tab.reload()
+  expect tab.value("Short cover") == "10" and inside_widths(tab) == ["143.5", "153.5"]
+  tab.click("Copy link")
+  link = tab.copied() else panic("nothing was copied")
+  friend = open_tab("/?" + (link.cut('?').1 else ""), browser: "friend")
+  expect friend.value("Short cover") == "10" and inside_widths(friend) == ["143.5", "153.5"]
+  tab.click("Start over")
+  expect tab.value("Short cover") == ""
+  tab.click("Earlier designs")
+  tab.click("Half fold, 2 panels, 297 × 210 mm, 150 gsm")
+  expect tab.value("Short cover") == "10" and inside_widths(tab) == ["143.5", "153.5"]
+}
+
+// The page wrote this before it had short covers. Its cover has the sheet's odd 0.01 mm.
+const flush_save = `{"unit":"millimeters","width":297010000,"height":210000000,"thickness":130000,"grammage":150,"fold":{"style":"half","panels":2},"cross_fold":"halve_last","rounds_to_ruler":true,"envelope":"smallest","envelope_width":220000000,"envelope_height":110000000,"copies":1,"carrier":"royal_mail"}`
+
+test "a design from before short covers opens with it blank, and with the figures that it had" {
+  tab = open_short_cover("Half", "10")
+  listed_as = "Half fold, 2 panels, halve last, 297.01 × 210 mm, 150 gsm"
+  reopen(tab, each(Source.all), flush_save, listed_as)
+  expect tab.value("Short cover") == "" and inside_widths(tab) == ["148.51", "148.5"]
+  expect tab.texts(css(".facts dd"))[0] == "148.51 × 105 mm"
 }
 
 // In these tests, a design is known by its width in millimeters.
