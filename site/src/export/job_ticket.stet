@@ -17,6 +17,11 @@ pub fn write(design: Design, plan: Plan) -> Text {
     lines.push("Tuck allowance: at least {unit.show(layout.allowance)}")
   }
 
+  if layout.strip() is some(strip) {
+    intent = "It’s meant to be, so don’t fold it flush."
+    lines.push("The front cover is {unit.show(strip)} short of the open edge. {intent}")
+  }
+
   if plan.cross.order() is some(order) {
     (top, bottom) = (unit.show(plan.row_height(:top)), unit.show(plan.row_height(:bottom)))
     lines.push("Rows: {top} at the top (row 1), {bottom} at the bottom (row 2)")

@@ -216,6 +216,13 @@ pub fn Layout.widest(self) -> Int {
   @widths.max() else panic("a layout has at least two panels")
 }
 
+// The width of the strip that shows beside a short cover, or none if one wasn't asked for.
+pub fn Layout.strip(self) -> Int? {
+  claim if result is some(width) { width >= @short_cover > 0 } else { @short_cover == 0 }
+
+  if @short_cover > 0 { @widths[1] - @widths[0] } else { none }
+}
+
 // The harm to rule out: no panel jams against a crease that's folded around it.
 pub proof fn nothing_buckles(layout: Layout, crease: PanelIndex, panel: PanelIndex) {
   require crease < layout.fold.panels - 1 and panel < layout.fold.panels

@@ -1,5 +1,5 @@
 import test_tabs { css, open_tab }
-import ./settings { enter, open_halved_menu, open_map }
+import ./settings { enter, open_halved_menu, open_map, open_short_cover }
 
 with test_tabs
 
@@ -182,4 +182,43 @@ test "a halved sheet's template has a safe area and a label for each panel" {
     "B2: Inner page", "212 × 148.5 mm",
     "A2: Front cover", "104 × 148.5 mm",
   ]
+}
+
+test "the printer is told how short the cover really is, and not to fold it flush" {
+  tab = open_short_cover("Half", "10.01")
+  tab.click("Copy for your printer")
+  expect tab.copied() == """
+    Half fold, 2 panels
+    Trimmed sheet: 297 × 210 mm
+    With 3 mm bleed: 303 × 216 mm
+    Folded: 153.51 × 210 mm
+    Paper: 150 gsm, 0.13 mm thick
+    The front cover is 10.02 mm short of the open edge. It’s meant to be, so don’t fold it flush.
+
+    Outside (front), from the left trimmed edge
+    Panels: 153.51 mm, 143.49 mm
+    Folds at: 153.51 mm (mountain)
+
+    Inside (back), from the left trimmed edge
+    Panels: 143.49 mm, 153.51 mm
+    Folds at: 143.49 mm (valley)
+    """
+}
+
+test "the note says nothing of a short cover for a gate, or for one of 0" {
+  (figure, style) = each(("10", "Gate"), ("0", "Half"))
+  tab = open_short_cover("Half", figure)
+  tab.click(style)
+  tab.click("Copy for your printer")
+  expect tab.copied()?.contains("short") == false
+}
+
+test "the templates have a short cover's fold, safe area and width" {
+  tab = open_short_cover("Half", "10")
+  tab.click("Outside template (SVG)")
+  tab.click("Inside template (SVG)")
+  (outside, inside) = (tab.downloads()[0].text(), tab.downloads()[1].text())
+  expect outside.contains("<line x1='15350'") and inside.contains("<line x1='14350'")
+  expect outside.contains("<rect x='15850' y='500' width='13350' height='20000'>")
+  expect labels(outside) == ["B: Back cover, 153.5 mm", "A: Front cover, 143.5 mm"]
 }
