@@ -1,4 +1,4 @@
-import ../rules/design { Design }
+import ../rules/design { Design, Margin }
 import ../rules/fold { all_folds }
 import ../rules/layout { divide }
 import ../rules/paper { SheetSize, Stock }
@@ -10,8 +10,13 @@ pub fn a4_widths(fold: Fold) -> List<F64> {
 }
 
 // In millimeters, whichever unit the sheet is sold in.
-fn standard_widths(fold: Fold, size: SheetSize, stock: Stock) -> List<F64> {
-  var design = Design { fold }
+fn standard_widths(
+  fold: Fold,
+  size: SheetSize,
+  stock: Stock,
+  short_cover: Margin? = none,
+) -> List<F64> {
+  var design = Design { fold, short_cover }
   design.choose_sheet_size(size)
   design.choose_stock(stock)
   plan_of(design).layout.widths.map(width => F64(width * design.unit.tick) / 1_000_000.0)
@@ -77,5 +82,18 @@ test "no panel passes through another on the way" {
     for stock in [Stock.office, :uncoated_card] {
       expect_no_crossing(fold, standard_widths(fold, size, stock))
     }
+  }
+}
+
+test "a short cover gets there without crossing a panel, and leaves its strip" {
+  (fold, millimeters) = (each(all_folds().filter(it => it.style != :gate)), each(1, 10, 25))
+  for size in SheetSize.all {
+    widths = standard_widths(fold, size, :silk, short_cover: millimeters * 1_000_000)
+    expect_no_crossing(fold, widths)
+    expect_folds_flat(fold, widths)
+    strips = trace_edge(fold, widths, 1.0)
+    (_, piece) = bounds(strips.map(it => (it.to.x - strips[0].to.x).abs()))
+    rounding = if fold.has_tucks() { size.unit.ruler_mark * size.unit.tick } else { 10_000 }
+    expect -0.000001 < piece - widths[0] - F64(millimeters) < F64(rounding + 1) / 1_000_000.0
   }
 }

@@ -1,6 +1,7 @@
 import ../rules/design { Design }
 import ../rules/fold { all_folds }
 import ../rules/folding { all_foldings }
+import ../rules/length { inch }
 import ../rules/paper { Side }
 import ../rules/plan { plan_of }
 
@@ -20,9 +21,9 @@ fn corners(leaf: Leaf) -> List<Point> {
 
 test "the model stays inside its picture" {
   height: Side = each(60_000_000, 210_000_000, 900_000_000, 1_524_000_000)
-  cross_fold = each(CrossFold.all)
+  (cross_fold, short_cover) = (each(CrossFold.all), each(0, inch))
   for fold in all_folds() {
-    made = plan_of(Design { fold, height, cross_fold })
+    made = plan_of(Design { fold, height, cross_fold, short_cover })
     for percent in 0..=100 by 2 {
       for it in leaves(made, F64(percent) / 100.0, 500.0, 300.0).flat_map(corners) {
         expect it.x.abs() <= 250.1 and it.y.abs() <= 150.0
@@ -40,8 +41,8 @@ fn overlap(one: Leaf, other: Leaf) -> Bool {
 // The model finds which panel hides which from where they've moved to.
 test "the closed model has every panel on its layer, and with the right face up" {
   folding = each(all_foldings())
-  closed =
-    leaves(plan_of(Design { fold: folding.fold, cross_fold: folding.cross }), 1.0, 500.0, 300.0)
+  design = Design { fold: folding.fold, cross_fold: folding.cross, short_cover: each(0, inch) }
+  closed = leaves(plan_of(design), 1.0, 500.0, 300.0)
   for i, nearer in closed {
     hidden = closed[..i].filter(it => overlap(it, nearer))
     expect hidden.all(

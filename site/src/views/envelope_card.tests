@@ -1,5 +1,5 @@
 import test_tabs { BrowserTab, css, open_tab }
-import ./settings { enter, inside_widths, open_halved_menu, open_map }
+import ./settings { enter, inside_widths, open_halved_menu, open_map, open_short_cover }
 
 with test_tabs
 
@@ -175,4 +175,47 @@ test "both drawings show a halved flyer at its finished size" {
   envelope = tab.bounding_box(css(".flat-view .envelope"))
   piece = tab.bounding_box(css(".flat-view .piece"))
   expect (piece.width / envelope.width * 220.0 - 210.0).abs() < 1.0
+}
+
+test "the folded size, the envelope and the weight include a short cover's strip" {
+  tab = open_short_cover("Half", "10")
+  expect tab.texts(css(".facts dd"))
+    == ["153.5 × 210 mm", "303 × 216 mm", "not needed", "C5 fits", "about 17.1 g"]
+  expect tab.texts(css(".gaps p"))
+    == ["Across the panels: 8.24 mm to spare.", "Along the folds: 18.74 mm to spare."]
+  tab.type("Sheet size", "US Letter")
+  enter(tab, "Short cover", "1/2")
+  expect tab.texts(css(".verdict")) == ["US 6 × 9 fits"]
+  expect tab.texts(css(".gaps p"))
+    == ["Across the panels: 0.2397 in to spare.", "Along the folds: 0.4897 in to spare."]
+}
+
+test "a strip counts against the clearance, to its last 0.01 mm" {
+  tab = open_short_cover("Half", "20.48")
+  tab.type("Envelope size", "C5, 229 × 162 mm: fits")
+  expect inside_widths(tab) == ["138.26", "158.74"] and tab.texts(css(".verdict")) == ["C5 fits"]
+  expect tab.texts(css(".gaps p"))[0] == "Across the panels: 3 mm to spare."
+  enter(tab, "Short cover", "20.5")
+  expect tab.texts(css(".verdict")) == ["C5 doesn’t fit"]
+  expect tab.texts(css(".gaps .danger")) == ["Across the panels: it needs 0.01 mm more room."]
+  tab.type("Envelope size", "Smallest that fits")
+  expect tab.texts(css(".verdict")) == ["C4 fits"]
+}
+
+test "a wider strip moves a zigzag from a DL to a C6/5" {
+  tab = open_short_cover("Zigzag", "12")
+  expect tab.texts(css(".verdict")) == ["DL fits"]
+  expect tab.texts(css(".gaps p"))
+    == ["Across the panels: 6.61 mm to spare.", "Along the folds: 9.61 mm to spare."]
+  enter(tab, "Short cover", "24")
+  expect tab.texts(css(".verdict")) == ["C6/5 fits"]
+}
+
+test "the end view shows the cover stopping short, to scale" {
+  (style, piece) = each(("Half", 154.5), ("Zigzag", 103.0), ("Roll", 107.5))
+  tab = open_short_cover(style, "12")
+  folded = tab.bounding_box(css(".folded"))
+  cover = tab.bounding_box(css(".folded .panel-0"))
+  strip = folded.x + folded.width - cover.x - cover.width
+  expect (strip / folded.width * piece - 12.0).abs() < 1.0
 }

@@ -1,5 +1,5 @@
 import test_tabs { css, open_tab }
-import ./settings { enter, open_halved_menu }
+import ./settings { enter, open_halved_menu, open_map, open_short_cover }
 
 with test_tabs
 
@@ -32,4 +32,26 @@ test "with a cross fold, it gives the size and place of each panel in both rows"
   ]
   enter(tab, "Height", "297.01")
   expect tab.texts(css(".sum")) == ["100 + 100 + 97 = 297 mm", "148.5 + 148.51 = 297.01 mm"]
+}
+
+test "a short cover has its own place and safe area" {
+  tab = open_short_cover("Half", "10")
+  expect tab.texts(css(".measurements td")) == [
+    "A", "143.5 mm", "153.5 to 297 mm", "0 to 143.5 mm", "133.5 × 200 mm",
+    "B", "153.5 mm", "0 to 153.5 mm", "143.5 to 297 mm", "143.5 × 200 mm",
+  ]
+}
+
+test "with a cross fold, A1 and A2 are both short, and are still the covers" {
+  tab = open_map("Zigzag", 4)
+  enter(tab, "Short cover", "8")
+  expect tab.texts(css(".measurements td:nth-child(2)"))
+    == [99, 107, 107, 107, 99, 107, 107, 107].map(width => "{width} × 148.5 mm")
+  expect tab.texts(css(".facts dd"))[0] == "107 × 148.5 mm"
+  expect tab.texts(css(".verdict")) == ["C6 fits"]
+  expect tab.texts(css(".gaps p"))
+    == ["Across the panels: 5.96 mm to spare.", "Along the panels: 12.46 mm to spare."]
+  expect tab.texts(css(".outside .panel-0 .letter")) == ["A1", "A2"]
+  expect tab.texts(css(".outside .panel-0 .role")) == ["Back cover", "Front cover"]
+  expect tab.texts(css(".turned-list strong")) == ["Upside down on the outside: A1."]
 }
