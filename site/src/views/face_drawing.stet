@@ -19,6 +19,12 @@ fn scale_for(plan: Plan) -> Scale {
 fn Scale.x(self, ticks: Int) -> F64 { F64(ticks) * @across }
 fn Scale.y(self, ticks: Int) -> F64 { F64(ticks) * @down }
 
+// A short cover can be too narrow for its figures. Then its width goes a line higher than the
+// others, and its edge's position a line lower.
+fn extra_line(plan: Plan, scale: Scale) -> F64 {
+  if scale.x(plan.layout.widths[0]) < 60.0 { 18.0 } else { 0.0 }
+}
+
 pub view Faces(plan: Plan) {
   <div class="faces">
     for face in Face.all { <FaceDrawing plan={plan} face={face}/> }
@@ -44,7 +50,7 @@ view FaceDrawing(plan: Plan, face: Face) {
   scale = scale_for(plan)
   height = scale.y(plan.height)
   pad_x = scale.x(plan.bleed) + if plan.cross.is_halved() { 36.0 } else { 30.0 }
-  pad_y = scale.y(plan.bleed) + 40.0
+  pad_y = scale.y(plan.bleed) + 40.0 + extra_line(plan, scale)
 
   <figure class="face {face.name}" class.halved={plan.cross.is_halved()}>
     <figcaption>
@@ -59,9 +65,15 @@ view FaceDrawing(plan: Plan, face: Face) {
         aria-label="The {face.name} face. Its figures are in the table of measurements."
       >
         <Rectangle class="bleed" area={plan.bleed_area()} scale={scale}/>
+        // All of the paper goes first, since a narrow panel's name reaches over its neighbor.
         for row in plan.cross.rows() {
           for span in spans(plan.layout, face) {
-            <Panel plan={plan} face={face} span={span} row={row} scale={scale}/>
+            <Paper plan={plan} span={span} row={row} scale={scale}/>
+          }
+        }
+        for row in plan.cross.rows() {
+          for span in spans(plan.layout, face) {
+            <PanelWords plan={plan} face={face} span={span} row={row} scale={scale}/>
           }
         }
         <Rectangle class="trim" area={plan.trim_area()} scale={scale}/>
@@ -88,22 +100,28 @@ view Rectangle(area: Area, scale: Scale, ...rect) {
   />
 }
 
-// A panel, with its name in the middle. One at the sheet's top has its width above it.
-view Panel(plan: Plan, face: Face, span: Span, row: Row, scale: Scale) {
+view Paper(plan: Plan, span: Span, row: Row, scale: Scale) {
+  <g class="panel panel-{span.panel}">
+    <Rectangle class="paper" area={plan.panel_area(span, row)} scale={scale}/>
+    if plan.safe_area(span, row) is some(safe) {
+      <Rectangle class="safe" area={safe} scale={scale}/>
+    }
+  </g>
+}
+
+// A panel has its name in the middle. One at the sheet's top has its width above it.
+view PanelWords(plan: Plan, face: Face, span: Span, row: Row, scale: Scale) {
   (left, right) = (scale.x(span.left), scale.x(span.right))
   area = plan.panel_area(span, row)
   (middle_x, middle_y) = ((left + right) / 2.0, scale.y(area.top) + scale.y(area.height) / 2.0)
   above = -scale.y(plan.bleed) - 12.0
+  lift = if span.panel == 0 { extra_line(plan, scale) } else { 0.0 }
 
   // Words that wouldn't fit across every panel run up them, and the name moves up to make room.
   words_length = if plan.cross.is_halved() { 125.0 } else { 105.0 }
   is_narrow = plan.layout.widths.any(width => scale.x(width) < words_length)
 
-  <g class="panel panel-{span.panel}">
-    <Rectangle class="paper" area={area} scale={scale}/>
-    if plan.safe_area(span, row) is some(safe) {
-      <Rectangle class="safe" area={safe} scale={scale}/>
-    }
+  <g class="words">
     <g transform="translate({middle_x} {middle_y})">
       <PanelLabel
         name={plan.cross.panel_name(span.panel, row)}
@@ -115,7 +133,7 @@ view Panel(plan: Plan, face: Face, span: Span, row: Row, scale: Scale) {
     </g>
     if area.top == 0 {
       <path class="dimension" d="M{left} {above - 4.0} v8 m0 -4 H{right} m0 -4 v8"/>
-      <text class="width" x={middle_x} y={above - 8.0}>{plan.unit.number(area.width)}</text>
+      <text class="width" x={middle_x} y={above - 8.0 - lift}>{plan.unit.number(area.width)}</text>
     }
   </g>
 }
@@ -164,6 +182,8 @@ view RowFigures(plan: Plan, scale: Scale) {
 // The creases, each with its distance from the left edge below it.
 view Creases(plan: Plan, face: Face, scale: Scale) {
   below = scale.y(plan.height + plan.bleed) + 10.0
+  drop = extra_line(plan, scale)
+  (left_drop, right_drop) = if face == :inside { (drop, 0.0) } else { (0.0, drop) }
 
   for i, line in plan.fold_lines(face) key i {
     <line
@@ -174,13 +194,13 @@ view Creases(plan: Plan, face: Face, scale: Scale) {
       y2={if line.bottom < plan.height { scale.y(line.bottom) } else { below }}
     />
   }
-  <text class="edge position" x="0" y={below + 18.0}>"0"</text>
+  <text class="edge position" x="0" y={below + 18.0 + left_drop}>"0"</text>
   for crease in creases(plan.layout, plan.cross, face, :bottom) {
     <text class="position" x={scale.x(crease.at)} y={below + 18.0}>
       {plan.unit.number(crease.at)}
     </text>
   }
-  <text class="edge position" x={sheet_width} y={below + 18.0}>
+  <text class="edge position" x={sheet_width} y={below + 18.0 + right_drop}>
     {plan.unit.number(plan.layout.sheet)}
   </text>
 }

@@ -1,5 +1,5 @@
 import test_tabs { BrowserTab, css, open_tab, wait }
-import ./settings { enter, open_halved_menu, open_map }
+import ./settings { enter, open_halved_menu, open_map, open_short_cover }
 
 with test_tabs
 
@@ -95,7 +95,7 @@ test "both faces name the panels by their rows, and measure the rows from the to
 }
 
 fn marked(tab: BrowserTab, face: Face) -> List<Text> {
-  tagged = tab.texts(css(".{face.name} .panel:has(.upside-down) .letter"))
+  tagged = tab.texts(css(".{face.name} .words:has(.upside-down) .letter"))
   expect tab.texts(css(".{face.name} .letter[transform^='rotate(180']")) == tagged
   tagged
 }
@@ -145,4 +145,19 @@ test "a halved face fits on a printed page, and the table keeps its columns" {
   expect tab.bounding_boxes(css(".face")).all(it => it.height < 900.0)
   cells = tab.bounding_boxes(css(".measurements td"))
   expect cells.size == 96 and cells.all(it => it.x + it.width <= 718.0)
+}
+
+test "a very narrow cover's name and figures can still be read" {
+  set_time_limit(120s)
+  tab = open_short_cover("Zigzag", "12")
+  tab.click("8 panels")
+  enter(tab, "Width", "100")
+  tab.click(each("mm", "in"))
+  expect tab.count(css(".panel ~ .words")) == 16 and tab.count(css(".words ~ .panel")) == 0
+  for face in Face.all {
+    drawing = tab.bounding_box(css(".{face.name} svg[role=img]"))
+    boxes = tab.bounding_boxes(css(".{face.name} .position, .{face.name} .width"))
+    expect boxes.size == 17 and boxes.all(it => it.y + it.height <= drawing.y + drawing.height)
+    for i, one in boxes { expect not boxes[..i].any(other => one.overlaps(other)) }
+  }
 }

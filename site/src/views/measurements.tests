@@ -51,7 +51,7 @@ test "with a cross fold, A1 and A2 are both short, and are still the covers" {
   expect tab.texts(css(".verdict")) == ["C6 fits"]
   expect tab.texts(css(".gaps p"))
     == ["Across the panels: 5.96 mm to spare.", "Along the panels: 12.46 mm to spare."]
-  expect tab.texts(css(".outside .panel-0 .letter")) == ["A1", "A2"]
-  expect tab.texts(css(".outside .panel-0 .role")) == ["Back cover", "Front cover"]
+  (names, roles) = (tab.texts(css(".outside .letter")), tab.texts(css(".outside .role")))
+  expect [3, 7].map(i => "{names[i]}: {roles[i]}") == ["A1: Back cover", "A2: Front cover"]
   expect tab.texts(css(".turned-list strong")) == ["Upside down on the outside: A1."]
 }
