@@ -31,8 +31,8 @@ data Wall { panel: Int, face: Face, left: Point, right: Point, width: F64 }
 
 // The panels from back to front, sized to stay in a picture that's centered on the origin.
 pub fn leaves(plan: Plan, progress: F64, picture_width: F64, picture_height: F64) -> List<Leaf> {
-  scale = scale_for(plan, picture_width, picture_height)
   (in_style, halving) = stages(plan.cross, progress)
+  scale = scale_for(plan, halving, picture_width, picture_height)
 
   // The piece rises as it's halved, to stay in the middle of the picture.
   top_height = F64(plan.row_height(:top)) * scale
@@ -62,11 +62,14 @@ fn stages(cross: CrossFold, progress: F64) -> (F64, F64) {
   }
 }
 
-fn scale_for(plan: Plan, picture_width: F64, picture_height: F64) -> F64 {
-  (sheet, height) = (F64(plan.layout.sheet), F64(plan.height))
+fn scale_for(plan: Plan, halving: F64, picture_width: F64, picture_height: F64) -> F64 {
+  // The view closes in on a sheet that's halved first, so that the style's folds fill the picture.
+  openness = if plan.cross == :halve_first { (halving * pi / 2.0).cos() } else { 1.0 }
+  (sheet, height) = (F64(plan.layout.sheet), F64(plan.height) * (1.0 + openness) / 2.0)
 
-  // As a top row swings over, it reaches out to one side, and a little above where it stood.
-  swing = if plan.cross.is_halved() { height } else { 0.0 }
+  // As a top row swings over, it reaches out to one side, and a little above where it stood. It
+  // needs that room until it's well past level.
+  swing = if plan.cross.is_halved() { F64(plan.height) * min(2.0 * openness, 1.0) } else { 0.0 }
 
   // No fold reaches farther from front to back than about six tenths of its sheet.
   min(

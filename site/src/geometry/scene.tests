@@ -1,7 +1,7 @@
 import ../rules/design { Design }
 import ../rules/fold { all_folds }
 import ../rules/folding { all_foldings }
-import ../rules/length { inch }
+import ../rules/length { inch, millimeter }
 import ../rules/paper { Side }
 import ../rules/plan { plan_of }
 
@@ -20,7 +20,7 @@ fn corners(leaf: Leaf) -> List<Point> {
 }
 
 test "the model stays inside its picture" {
-  height: Side = each(60_000_000, 210_000_000, 900_000_000, 1_524_000_000)
+  height: Side = each(60_000_000, 210_000_000, 420_000_000, 900_000_000, 1_524_000_000)
   (cross_fold, short_cover) = (each(CrossFold.all), each(0, inch))
   for fold in all_folds() {
     made = plan_of(Design { fold, height, cross_fold, short_cover })
@@ -78,4 +78,34 @@ test "once a sheet is halved first, the top row's outside reads upright" {
   top = leaves(made, 0.3, 500.0, 300.0).filter(it => it.row == :top)
   expect top.size == 3
   expect top.all(it => it.face == :outside and it.across.x > 0.0 and it.down.y > 0.0)
+}
+
+fn model_height(made: Plan, percent: Int) -> F64 {
+  points = leaves(made, F64(percent) / 100.0, 500.0, 300.0).flat_map(corners)
+  var top = 0.0, bottom = 0.0
+  for point in points { (top, bottom) = (min(top, point.y), max(bottom, point.y)) }
+  bottom - top
+}
+
+// On its side, it's the picture's width that sets the limit.
+test "halved first, an A3 roll fills most of the picture's height while it rolls" {
+  (width, height, least) = each((297, 420, 235.0), (420, 297, 175.0))
+  made = plan_of(Design {
+    width: width * millimeter,
+    height: height * millimeter,
+    cross_fold: :halve_first,
+  })
+
+  for percent in 30..=100 { expect model_height(made, percent) > least }
+}
+
+test "the view closes in without a jump while a sheet is halved first, and otherwise keeps still" {
+  cross_fold = each(CrossFold.all)
+  made = plan_of(Design { height: 420 * millimeter, cross_fold })
+  sizes = List.filled_by(101, percent => leaves(made, F64(percent) / 100.0, 500.0, 300.0)[0].height)
+  for percent in 1..=100 {
+    growth = sizes[percent] / sizes[percent - 1]
+    is_closing_in = cross_fold == :halve_first and percent <= 30
+    expect if is_closing_in { 1.0 < growth < 1.06 } else { growth == 1.0 }
+  }
 }
