@@ -12,8 +12,8 @@
   --ink: #2d2622;
   --bleed: #ee8fa3;
   --safe: #2c7d57;
-  --crease: #2f66c9;
-  --crease-text: light-dark(#2558b5, #8db4fa);
+  --valley: #2f66c9;
+  --mountain: #c94300;
 }
 
 /* A panel has the same color in every drawing. */

@@ -20,7 +20,6 @@ figure :global(.zoomable-buttons) { inset: auto 0 100% auto; scale: 0.85; transf
 
 text { font-size: 15px; text-anchor: middle; fill: var(--foreground) }
 .width, .height, .position, .from-top { font-weight: 600 }
-.position, .from-top { fill: var(--crease-text) }
 .from-top.last { text-anchor: start }
 .edge { font-size: 14px; font-weight: 400; fill: var(--muted-foreground) }
 .letter { font: 700 34px var(--font-heading); fill: var(--ink) }
@@ -34,9 +33,9 @@ rect.bleed { fill: var(--bleed) }
 rect.paper { fill: var(--panel-tint) }
 rect.safe { fill: #fffb; stroke: var(--safe); stroke-dasharray: 2 3 }
 rect.trim { fill: none; stroke: var(--ink); stroke-width: 1.25 }
-.crease { stroke: var(--crease); stroke-width: 1.75 }
-.crease.valley { stroke-dasharray: 8 5 }
-.crease.mountain { stroke-dasharray: 14 4 2 4 }
+.crease { stroke-width: 2.5 }
+.crease.valley { stroke: var(--valley); stroke-dasharray: 8 5 }
+.crease.mountain { stroke: var(--mountain); stroke-dasharray: 14 4 2 4 }
 
 .legend {
   display: flex;
@@ -57,12 +56,12 @@ rect.trim { fill: none; stroke: var(--ink); stroke-width: 1.25 }
 
 .key.valley {
   height: 2px;
-  background: repeating-linear-gradient(90deg, var(--crease) 0 8px, #0000 0 13px);
+  background: repeating-linear-gradient(90deg, var(--valley) 0 8px, #0000 0 13px);
 }
 
 .key.mountain {
   height: 2px;
   background: repeating-linear-gradient(
-    90deg, var(--crease) 0 12px, #0000 0 16px, var(--crease) 0 18px, #0000 0 22px
+    90deg, var(--mountain) 0 12px, #0000 0 16px, var(--mountain) 0 18px, #0000 0 22px
   );
 }
