@@ -2,10 +2,12 @@
 //
 // The page runs none of this. It folds a Layout on paper, by its widths and the order of its layers
 // alone, so it's a check on the list of what tucks in.
-import ./faces { creases, cross_stretches }
+import ./design { Design }
+import ./faces { Face, creases, cross_stretches, role }
 import ./fold { PanelIndex, full_cover, wraps_around }
 import ./folding { CrossFold, Folding, Row }
 import ./layout { Layout }
+import ./plan { Plan, work_out }
 
 // Where an edge lands. Panel 0 runs from edge 0 to edge 1, and each crease turns the paper back.
 pub spec fn edge_at(layout: Layout, edge: Int) -> Int {
@@ -22,13 +24,35 @@ pub spec fn right_of(layout: Layout, panel: Int) -> Int {
   max(edge_at(layout, panel), edge_at(layout, panel + 1))
 }
 
-// No panel sticks out past the covers.
+// No panel sticks out past the covers, except into a short cover's strip.
 pub proof fn stays_within_cover(layout: Layout, panel: PanelIndex) {
   require panel < layout.fold.panels
 
   spec cover = full_cover(layout.fold)
-  claim left_of(layout, cover) <= left_of(layout, panel)
+  claim left_of(layout, cover) - (layout.strip() else 0) <= left_of(layout, panel)
   claim right_of(layout, panel) <= right_of(layout, cover)
+}
+
+// Once it's folded, A stops short of the open edge by at least the figure as it was typed, and by
+// just what the printer is told.
+pub proof fn cover_stops_short(design: Design, plan: Plan) {
+  require work_out(design) == plan and design.fold.style != :gate
+
+  spec layout = plan.layout
+  spec strip = edge_at(layout, 0) - left_of(layout, 1)
+  claim if design.short_cover is some(asked) and asked > 0 {
+    strip * design.unit.tick >= asked
+      and layout.strip() == strip
+      and layout.widest() == layout.widths[0] + strip
+  }
+}
+
+// The harm to rule out: shortening A when the front cover is some other panel.
+pub proof fn front_cover_is_a(folding: Folding, face: Face, panel: PanelIndex, row: Row) {
+  require folding.fold.style.takes_short_cover()
+  require panel < folding.fold.panels and folding.cross.rows().has(row)
+  claim (role(folding, face, panel, row) == :front_cover)
+    == (face == :outside and panel == 0 and row == :bottom)
 }
 
 // The folded piece is no wider than its widest panel, which is the width that an envelope is given.

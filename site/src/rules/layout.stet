@@ -99,6 +99,9 @@ pub fn divide(
       and made.short_cover == short_cover
   }
 
+  // Rounding widens a strip by no more than a step.
+  claim if result is some(made) and made.strip() is some(strip) { strip <= short_cover + step }
+
   spec rest = sheet - room_for_strip(fold, short_cover)
   claim if rest >= 30 * (allowance + step) { result is not none }
   claim if rest >= narrowest_sheet(fold, allowance) { result is not none }
@@ -182,6 +185,9 @@ fn stepped_widths(fold: Fold, sheet: Ticks, allowance: Ticks, step: Step) -> Lis
     every width in result { width > 0 }
   }
 
+  // This bound is only here so that adding a strip can't overflow.
+  claim result[1] <= sheet + 4 * (allowance + step)
+
   sheet_steps = sheet.ceil_div(step)
   in_steps = nested_widths(fold, sheet_steps, allowance.ceil_div(step))
   var widths = in_steps.map(steps => steps * step)
@@ -195,6 +201,7 @@ fn nested_widths(fold: Fold, sheet: Ticks, allowance: Ticks) -> List<Int> {
   claim result.size == fold.panels and result.sum() == sheet
   claim tucks_are_narrower(fold, result, allowance)
   claim result[0] == result[1] and never_widens(result, 0)
+  claim result[1] <= sheet + 3 * allowance
   claim if sheet >= narrowest_sheet(fold, allowance) {
     every width in result { width > 0 }
   }

@@ -73,6 +73,13 @@ pub proof fn divides_if_possible(design: Design, possible: Layout) {
   none_is_narrower(possible)
 }
 
+// A short cover of 0, or a gate's, gives the same plan as a blank one, which has no strip.
+pub proof fn flush_unless_asked(design: Design) {
+  require design.fold.style == :gate or (design.short_cover else 0) == 0
+  claim work_out(design) == work_out(Design { ..design, short_cover: none })
+  claim if work_out(design) is some(plan) { plan.layout.strip() is none }
+}
+
 pub fn Plan.folding(self) -> Folding { Folding { fold: @layout.fold, cross: @cross } }
 
 // How far a row is from the top trimmed edge. The bottom row starts at the cross crease.
