@@ -2,8 +2,8 @@
 
 A calculator for folded flyers and menus. It narrows the panels that tuck inside others, and gives the panel widths and fold positions for both sides of the sheet. It runs in the browser, with no server.
 
-1. Choose a fold (half, roll, zigzag, gate, double parallel or wrapped zigzag), the number of panels, any cross fold, the sheet and the paper. Drag the slider to watch it fold.
-2. Read the folds, safe text areas and bleed from the two faces. Download either face as a true-size SVG template, or copy the measurements for your printer.
+1. Choose a fold (half, roll, zigzag, gate, double parallel or wrapped zigzag), the number of panels, any cross fold or short cover, the sheet and the paper. Drag the slider to watch it fold.
+2. Read the folds, safe text areas and bleed from the two faces, where valleys are blue dashes and mountains are orange dashes and dots. Download either face as a true-size SVG template, or copy the measurements for your printer.
 3. See it end on in its envelope, with its weight and its postage band.
 
 A length can be typed as `8.5`, `8 1/2` or `210 mm`, and is taken at Enter or when you leave the field. The panels and the envelope's verdict use it as the field then shows it, to 0.01 mm or 0.0001 in, while the weight and the postage band use the sheet's and envelope's sizes as typed. The paper's thickness is always used as typed, and is shown to 0.001 mm or 0.0001 in.
@@ -19,7 +19,7 @@ It's written in Stet, whose pages are experimental, and it has only been tried i
 
 ## A question for the owner
 
-**Does a panel that tucks in have to be narrower than a short cover?** The page says yes, since the brief has it "always narrower by at least the allowance" than a panel that it's inside. So an A4 roll of three with a short cover of 10 mm is 96.5, 106.5 and 94 mm. To clear the spine, C would only have to be narrower than B, and could be about 101 mm. It matters most in a double parallel, whose inner crease ends up the strip's width farther from the spine, so that the two can't be made in one fold.
+**Does a panel that tucks in have to be narrower than a short cover?** The page says yes, since the brief has it "always narrower by at least the allowance" than a panel that it's inside. So an A4 roll of three with a short cover of 10 mm is 96.5, 106.5 and 94 mm. To clear the spine, C would only have to be narrower than B, which would give 93, 103 and 101 mm. It matters most in a double parallel, whose inner crease ends up the strip's width farther from the spine, so that the two can't be made in one fold.
 
 ## Cross folds
 
@@ -35,6 +35,7 @@ Any style can also be halved from top to bottom, so that an A3 menu goes in a DL
 - **Creases.** Paper that's creased as drawn folds flat into the piece that's shown. Where two creases cross, three stretches bend one way and one the other, and each is opposite on the other face.
 - **Covers.** The front cover is the bottom half of the style's. The back cover is whatever shows on the back.
 - **Safe areas** keep the safe margin from the cross crease too. The warnings about room for text and about folding machines cover the rows' heights.
+- **The model** grows to fill its frame as it's halved first, so that the style's folds are easy to see.
 - **The piece** is as tall as the bottom row, has twice the layers and weighs the same. An envelope passes if, and only if, it has clearance in both directions with every layer counted.
 
 ## Short covers
@@ -75,15 +76,15 @@ These are proved for every design, in site/src/rules.
 | The panel widths add up exactly to the trimmed sheet, and each is above zero. | `Layout`, `work_out` |
 | A panel that tucks inside another is narrower by at least the allowance, which is never zero. | `Layout`, `work_out` |
 | An allowance that's left blank is at least 1 mm plus three thicknesses, or six if the sheet is halved first. | `work_out` |
-| Panels that don't tuck in are equal, to within 0.01 mm or 0.0001 in. | `Layout` |
+| Panels that don't tuck in or stop short are equal, to within 0.01 mm or 0.0001 in. | `Layout` |
 | A gate's flaps match, and each stops at least the allowance short of the middle. | `Layout` |
-| A sheet that's at least 30 times as wide as the allowance plus the rounding step can always be divided. So can a narrower one, if these rules can be kept with no panel under 0.02 mm or 0.0002 in. | `divide`, `work_out`, `divides_if_possible` |
+| A sheet that's at least 30 times as wide as the allowance plus the rounding step, with the short cover to spare for each panel after A, can always be divided. So can a narrower one, if these rules can be kept with no panel under 0.02 mm or 0.0002 in. | `divide`, `work_out`, `divides_if_possible` |
 | A length is taken if, and only if, it's within its field's limits. | `Design.enter` |
 | The sheet's size, the allowance, bleed, safe margin and clearance are the entered ones, to the nearest 0.01 mm or 0.0001 in. | `Design.enter`, `Design.ticks`, `work_out`, `pack` |
 
 | Once it's folded | Claims |
 |-|-|
-| No panel sticks out past the cover, so the piece is no wider than its widest panel. | `stays_within_cover`, `folds_to_widest` |
+| No panel sticks out past the cover and its strip, so the piece is no wider than its widest panel. | `stays_within_cover`, `folds_to_widest` |
 | In each row, a panel stops at least the allowance short of any crease that's folded around it, such as the spine, and is that much narrower than both of that crease's panels. This goes by the order of the layers, so it also checks the list of what tucks in. | `clears_creases`, `nothing_buckles` |
 | The piece is no thicker than the layers that are counted for it. | `Fold.layers`, `layers_are_single`, `Folding.layers`, `rows_share_no_layer` |
 | Each stretch of crease, bent the way that's given for it, leads to the layer that's given for the next panel. No two stretches cut through each other. | `folds_as_drawn`, `halves_as_drawn`, `creases_nest`, `cross_stretches_nest` |
@@ -95,6 +96,13 @@ These are proved for every design, in site/src/rules.
 | A panel also stops the allowance short of the other row's creases that are folded around it. That leaves out those at its own edges, since a doubled sheet bends as one. | `rows_clear_creases` |
 | The front cover is the bottom half of the style's, and halved last, the top half is the back cover. A cover is upside down if, and only if, it's in the top row. | `covers_are_halved` |
 | The piece that's tried in the envelope is as tall as the bottom row, and has twice the layers. | `pack`, `Plan.folded_height`, `Folding.layers` |
+
+| With a short cover | Claims |
+|-|-|
+| Once it's folded, A stops short of the open edge by at least the figure as it was typed. That distance is the one that's worked out for the printer's note, and the piece is as wide as A and the strip together. | `cover_stops_short`, `stays_within_cover` |
+| A is the front cover in every style that can have a short one. | `front_cover_is_a` |
+| The figure is rounded up by less than 0.01 mm or 0.0001 in, and dividing the sheet adds at most one rounding step to that. | `Design.ticks`, `divide` |
+| A figure of 0, or a gate's, gives the same panels as a blank, with no strip. | `flush_unless_asked` |
 
 | The two faces | Claims |
 |-|-|
@@ -131,11 +139,12 @@ These are proved for every design, in site/src/rules.
 - That panels are rounded to the ruler, and give up little more than they have to.
 - That a weight isn't too high, that a letter gets a band if it can have one, and that it's the cheapest. Each carrier's size and weight limits are tried from both sides.
 - The standard sizes, the usual margins, reading and writing lengths, and the warnings.
-- Which panels are the covers without a cross fold, which is the back cover when it's halved first, and which panels besides the covers are upside down.
+- That a blank short cover gives the figures that the page gave before it had one.
+- Which panels are a gate's front cover without a cross fold, which is the back cover unless it's halved last, and which panels besides the covers are upside down.
 - Turning the stretches of crease into lines, and the order in which the model makes its folds.
 - All that the page shows, draws, saves, shares and exports. Page tests compare its figures with ones that were worked out by hand.
 
-Tests check that zooming doesn't change the printout, that a halved face and its table fit a printed page, and that a 16-panel zigzag's labels don't overlap on a phone. Otherwise the printout and dark mode have only been looked at, and the templates haven't been opened in a design program.
+Tests check that zooming doesn't change the printout, that a halved face and its table fit a printed page, that a 16-panel zigzag's labels don't overlap on a phone, and that a 2 mm cover's figures don't either. Otherwise the printout, the creases' colors and dark mode have only been looked at, and the templates haven't been opened in a design program.
 
 ## The code
 
