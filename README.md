@@ -69,45 +69,45 @@ The front cover can stop up to 25.4 mm (1 in) short of the open edge, so that a 
 
 ## The rules that it keeps
 
-These are proved for every design, in site/src/rules.
+These are proved for every design, within the limits under "Where the proofs stop". The right-hand column names the claims, which are in site/src/rules.
 
 | The panels | Claims |
 |-|-|
 | The panel widths add up exactly to the trimmed sheet, and each is above zero. | `Layout`, `work_out` |
-| A panel that tucks inside another is narrower by at least the allowance, which is never zero. | `Layout`, `work_out` |
+| A panel that tucks inside another in its row is narrower by at least the allowance, which is never zero. | `Layout`, `work_out` |
 | An allowance that's left blank is at least 1 mm plus three thicknesses, or six if the sheet is halved first. | `work_out` |
 | Panels that don't tuck in or stop short are equal, to within 0.01 mm or 0.0001 in. | `Layout` |
 | A gate's flaps match, and each stops at least the allowance short of the middle. | `Layout` |
-| A sheet that's at least 30 times as wide as the allowance plus the rounding step, with the short cover to spare for each panel after A, can always be divided. So can a narrower one, if these rules can be kept with no panel under 0.02 mm or 0.0002 in. | `divide`, `work_out`, `divides_if_possible` |
+| A sheet is only refused if there's no way to keep these rules with every panel at least 0.02 mm or 0.0002 in wide. | `divide`, `work_out`, `divides_if_possible` |
 | A length is taken if, and only if, it's within its field's limits. | `Design.enter` |
 | The sheet's size, the allowance, bleed, safe margin and clearance are the entered ones, to the nearest 0.01 mm or 0.0001 in. | `Design.enter`, `Design.ticks`, `work_out`, `pack` |
 
 | Once it's folded | Claims |
 |-|-|
-| No panel sticks out past the cover and its strip, so the piece is no wider than its widest panel. | `stays_within_cover`, `folds_to_widest` |
-| In each row, a panel stops at least the allowance short of any crease that's folded around it, such as the spine, and is that much narrower than both of that crease's panels. This goes by the order of the layers, so it also checks the list of what tucks in. | `clears_creases`, `nothing_buckles` |
+| No panel sticks out past the cover, except into a short cover's strip. The piece is no wider than its widest panel. | `stays_within_cover`, `folds_to_widest` |
+| In each row, a panel stops at least the allowance short of any crease that's folded around it, such as the spine. It's also that much narrower than the two panels that meet at that crease. | `clears_creases`, `nothing_buckles` |
 | The piece is no thicker than the layers that are counted for it. | `Fold.layers`, `layers_are_single`, `Folding.layers`, `rows_share_no_layer` |
-| Each stretch of crease, bent the way that's given for it, leads to the layer that's given for the next panel. No two stretches cut through each other. | `folds_as_drawn`, `halves_as_drawn`, `creases_nest`, `cross_stretches_nest` |
+| The valleys and mountains agree with the order in which the panels are stacked, and no two creases at the same edge cut through each other. | `folds_as_drawn`, `halves_as_drawn`, `creases_nest`, `cross_stretches_nest` |
 
 | With a cross fold | Claims |
 |-|-|
 | The rows add up exactly to the trimmed height. They're equal, but for an odd 0.01 mm or 0.0001 in that goes to the bottom one. | `rows_fill_sheet` |
 | Where two creases cross, three of the four stretches bend one way and one the other. | `crossings_are_three_to_one` |
-| A panel also stops the allowance short of the other row's creases that are folded around it. That leaves out those at its own edges, since a doubled sheet bends as one. | `rows_clear_creases` |
-| The front cover is the bottom half of the style's, and halved last, the top half is the back cover. A cover is upside down if, and only if, it's in the top row. | `covers_are_halved` |
+| A panel also stops the allowance short of the other row's creases that are folded around it, except where the two rows go round a bend together. | `rows_clear_creases` |
+| The front cover is the bottom half of what would be the cover without a cross fold. Halved last, the top half is the back cover. A cover is upside down if, and only if, it's in the top row. | `covers_are_halved` |
 | The piece that's tried in the envelope is as tall as the bottom row, and has twice the layers. | `pack`, `Plan.folded_height`, `Folding.layers` |
 
 | With a short cover | Claims |
 |-|-|
-| Once it's folded, A stops short of the open edge by at least the figure as it was typed. That distance is the one that's worked out for the printer's note, and the piece is as wide as A and the strip together. | `cover_stops_short`, `stays_within_cover` |
+| Once it's folded, A stops short of the open edge by at least the figure as it was typed. The printer's note gets that real distance, and the piece is as wide as A and the strip together. | `cover_stops_short`, `stays_within_cover` |
 | A is the front cover in every style that can have a short one. | `front_cover_is_a` |
-| The figure is rounded up by less than 0.01 mm or 0.0001 in, and dividing the sheet adds at most one rounding step to that. | `Design.ticks`, `divide` |
+| The figure is rounded up to the next 0.01 mm or 0.0001 in, and the strip is at most one rounding step wider than that. That the step is 0.5 mm or 1/16 in, or 0.01 mm or 0.0001 in with rounding off, is only tested. | `Design.ticks`, `divide` |
 | A figure of 0, or a gate's, gives the same panels as a blank, with no strip. | `flush_unless_asked` |
 
 | The two faces | Claims |
 |-|-|
-| The back's folds mirror the front's, and a stretch that's a valley on one is a mountain on the other. | `faces_mirror`, `cross_stretches_mirror` |
-| Each lettered panel has its own width, and is in the mirrored place on the other face. The places that are worked out for the table are the same as those for the drawings. | `span`, `spans`, `panels_mirror` |
+| The back's folds mirror the front's, and a valley on one is a mountain on the other. | `faces_mirror`, `cross_stretches_mirror` |
+| Each lettered panel has its own width, and is in the mirrored place on the other face. The table and the drawings are given the same positions. | `span`, `spans`, `panels_mirror` |
 | A safe area is the safe margin in from each edge of its panel. | `Plan.safe_area` |
 | The artwork reaches past all four trimmed edges by the bleed. | `Plan.bleed_area` |
 
@@ -123,15 +123,17 @@ These are proved for every design, in site/src/rules.
 
 | Saved work | Claims |
 |-|-|
-| A design that's put in the list of earlier ones stays in it. Putting each replaced design there, and saving the list, are only tested. | `EarlierDesigns`, `EarlierDesigns.keep` |
+| A design that's put in the list of earlier ones stays in it. Putting each replaced design there, and saving the list, are only tested. If the browser's storage is full, a replaced design can be lost (see REVIEWS.md). | `EarlierDesigns`, `EarlierDesigns.keep` |
 
 ### Where the proofs stop
 
 - They end at the figures. Passing a field's value in, and showing the answer, are only tested.
 - They take the sheet, the envelope, the allowance and the clearance to the nearest 0.01 mm or 0.0001 in. Against figures with more digits, a clearance can be short by up to 0.015 mm, and an allowance by 0.005 mm.
 - They fold ideal paper, whose creases take up no width. Only the allowance and the clearance make room for a real bend.
+- A cross fold has no allowance of its own. The rows are equal in height and in width, even where one bends inside the other.
+- They describe the finished piece, and not the steps that fold it. A double parallel with a short cover keeps every rule here, but can't simply be folded in half twice.
 - They take the order and number of each style's layers as given, along with the tables of sheets, papers, envelopes and bands, the weight and thickness of an envelope's paper, and the usual bleed, safe margin and clearance. The tests' figures for those tables haven't been checked against published ones.
-- Most claims are about calls that return, and overflows and indexes that aren't proved safe are checked at run time. `work_out` is proved to return, as are the functions that give each panel's tuck, layer and role. `stet prove` lists no function as assumed.
+- Working out the panels, with each one's tuck, layer and role, is proved never to stop with an error. Most other claims only say that an answer is right if there is one, and any overflow or index that isn't proved safe is checked as the page runs. `stet prove` lists no function as assumed.
 
 ### Only tested
 
