@@ -42,3 +42,45 @@ All of it was on the built page, in Chromium.
 - **Should the printout say that the cover is meant to be short?** Only the copied note does. Printed, a Half with 10 mm has the right figures, but says "One fold down the middle", and never mentions the short cover. Someone who's handed it may fold it flush.
 - **Should a cross fold have an allowance or a warning?** Halved first, an upright A3 roll has A1 inside A2, and both are 100 mm wide. Halved last, an A3 zigzag of 8 on 0.18 mm paper bends eight layers at once into equal rows, 2.88 mm thick. Neither gets a warning, though real paper would creep out at the edges.
 - **Should Earlier designs name the short cover?** A Half with 10 mm and one with 20 mm are both listed as "Half fold, 2 panels, 297 × 210 mm, 150 gsm".
+
+## 2027-01-08, a second look (0748be5)
+
+Three more bugs: two in the printout, and one in saving. None is in the figures. The code hasn't changed since the review above, and its four bugs weren't tried again.
+
+### What was tried
+
+All of it was on the released page, in Chromium 156, and on what the review above left out.
+
+- 15 printouts, as PDFs with real page breaks: on A4 and Letter, upright and sideways, with three sizes of margin, and in dark mode.
+- 1,489 letters, in envelopes on and just past each carrier's size limits. Every band matched a separate calculation from the page's own tables, which are still unchecked against the carriers'.
+- 600 random clicks and entries in one tab, with Start over and Earlier designs among them. At every second step, its figures, fields and drawings matched a fresh load of the same design.
+- Back after another tab's change, links opened together, blocked storage, swiping over a face, 21 odd entries outside Short cover, the drawings at the sheet's limits, and three templates opened as pictures.
+
+### Bugs, worst first
+
+**1. In the printout, the table is printed on top of the inside face.**
+- Input: open a fresh page, change nothing, and print it on upright A4 with the default margins.
+- Right answer: the inside face, and then its legend, the table and the sum, each readable, as they are on the screen.
+- What it did: on page 3, the table covers the middle of the face, hiding the panels' letters. The face in turn hides the legend, which is the printout's only key to valleys and mountains, and the sentence that says positions are measured from the trimmed edge.
+- With A3, Roll, 3 panels and Halve first, the table hides the inside's whole bottom row and its cross crease. The face hides "Upside down on the outside: …".
+- The overlap also shows on Letter paper, with 0.75 in margins, and for a Half or a US Letter sheet. The fresh page prints properly sideways, or with no margins.
+- An A3 zigzag of 8, halved first and in inches, has no overlap on the face, but the sum and the sentence about the trimmed edge are missing after its table.
+
+**2. A tall sheet with no cross fold prints across several pages.**
+- Input: on a fresh page, choose US Legal and click Turn. Print it on upright Letter.
+- Right answer: each face whole on a page, with its caption and its fold positions.
+- What it did: eight pages. Page 2 has only "Both faces", and page 3 only the outside's caption. The outside face is cut across pages 4 and 5, so its fold positions are on a different page from its widths. The table comes next, and then the inside face, which is cut in two as well.
+- A turned A4 printed sideways also has those two nearly empty pages, and then the table on top of both faces.
+
+**3. Of two links that open at the same moment, one design is lost.**
+- Input: with a 301 mm design saved, open a link to a 400 mm sheet and a link to a 420 mm one in two tabs at once, as "Open all" on a folder of bookmarks would.
+- Right answer: one link's design shows, and the other two designs are under Earlier designs. README.md says that a design that's replaced by a link is kept there.
+- What it did: the saved design was 420 mm, and the only earlier one was 301 mm. The 400 mm design was nowhere in storage, and its tab's address no longer had it, so it takes the original link to get it back.
+- A link's design was lost in 6 of 6 tries with no gap between the tabs, 5 of 6 at 20 ms, and none of 24 at 50 ms or more. So clicking links one by one is safe. The 301 mm design was kept in all 24 further tries, with 2, 3 or 5 links at once.
+
+### For the owner to decide
+
+- **Should "Smallest that fits" pass over an envelope that the carrier won't take, or charges more for?** An A5 Half, halved last, gets a C7. USPS then says that it's outside the sizes of a letter, and Deutsche Post calls it a Großbrief. In a C6, it's a 1 oz Letter or a Standardbrief, and nothing says that a larger envelope would help.
+- **Should the faces and templates mark the strip that shows beside a short cover?** It's meant to carry the phone number, but nothing says where it is on the flat sheet. In an A4 roll of three with 10 mm, it's the last 10 mm of the outside's C, which is only labeled "Tucks in". Half of that is outside the safe area.
+- **Should the templates tell valleys from mountains as the faces do?** Both are still the same thin blue there, and the file has no key to its dashes.
+- **Should the printout name the paper?** The allowance and the weight depend on it, but only the copied note gives its gsm and its thickness.
