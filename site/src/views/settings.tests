@@ -1,4 +1,4 @@
-import test_tabs { BrowserTab, css, open_tab }
+import test_tabs { BrowserTab, css, open_tab, wait }
 
 with test_tabs
 
@@ -220,4 +220,25 @@ test "a roll that doesn't fit names the short cover only if it has one" {
   expect tab.texts(css(".results p")) == [
     "With an allowance of 10 mm, nothing is left of the last panel. Try fewer panels, a wider sheet or a smaller allowance.",
   ]
+}
+
+// A person's click takes long enough for the page to change between the press and the release.
+pub fn click_slowly(tab: BrowserTab, control: Str) {
+  tab.hover(control)
+  tab.pointer_down()
+  wait(80ms)
+  tab.pointer_up()
+}
+
+test "Turn takes an entry that clears a refusal, and then turns the sheet" {
+  set_time_limit(120s)
+  tab = open_short_cover("Roll", "26")
+  tab.resize(1400, 1000)
+  before = tab.bounding_box("Turn")
+  expect tab.count(css(".field small")) == 1
+  tab.type("Short cover", "10")
+  click_slowly(tab, "Turn")
+  expect not tab.bounding_box("Turn").overlaps(before)
+  expect (tab.value("Width"), tab.value("Height")) == ("210", "297")
+  expect tab.value("Short cover") == "10" and tab.count(css(".field small")) == 0
 }
