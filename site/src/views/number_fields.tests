@@ -1,0 +1,86 @@
+import test_tabs { BrowserTab, css, open_blank_tab, wait }
+
+import ./settings { click_slowly, enter }
+
+with test_tabs
+
+type Pointer = mouse | finger
+
+fn click_with(tab: BrowserTab, pointer: Pointer, control: Str) {
+  match pointer {
+    :mouse => click_slowly(tab, control)
+    :finger => tab.tap(control)
+  }
+}
+
+// Taking this entry moves controls all over the page. It clears a refusal in the form, brings up a
+// warning in the results, and adds Earlier designs to the toolbar.
+fn type_upsetting_entry(tab: BrowserTab) {
+  design = `{"width":260000000,"fold":{"style":"roll","panels":6}}`
+  tab.store(:local, "design", design)
+  tab.store(:local, "earlier", "\{\"designs\":[{design}]\}")
+  tab.set_clipboard("")
+  tab.visit("/")
+  enter(tab, "Short cover", "26")
+  tab.type("Short cover", "25")
+  expect tab.count(css(".advice p")) == 0
+}
+
+// Nothing has to scroll in this window, which would hide a move.
+fn open_tall_window(browser: Str) -> BrowserTab {
+  tab = open_blank_tab(browser)
+  tab.resize(1400, 2600)
+  tab.set_reduced_motion(true)
+  tab
+}
+
+// These are read from the page, so that one that's added later is tried too.
+fn buttons_and_switches(tab: BrowserTab) -> List<Text> {
+  shown = tab.screen().split('[').list()[1..].map(it => "{it.cut(']').0.replace(", on", "")}")
+  shown.filter(it => not it.ends_with(", disabled") and shown.count(other => other == it) == 1)
+}
+
+// What a click leads to: the page, the focus, the clipboard, the zoom and any new files.
+fn outcome(tab: BrowserTab, pointer: Pointer, control: Str) -> List<Text> {
+  earlier_files = tab.downloads().size
+  click_with(tab, pointer, control)
+  wait(100ms)
+  focus = if tab.count(css(":focus")) == 1 { tab.name_of(css(":focus")) } else { "" }
+  drawing = tab.bounding_box(css(".outside svg[role=img]"))
+  [tab.screen(), focus, tab.copied() else "", drawing.width.to_fixed(0)]
+    + tab.downloads()[earlier_files..].map(it => it.text())
+}
+
+// The controls that don't do the same straight from a field as they do after Enter.
+fn lost_controls(pointer: Pointer) -> List<Text> {
+  (hasty, careful) = (open_tall_window("hasty"), open_tall_window("careful"))
+  type_upsetting_entry(hasty)
+  controls = buttons_and_switches(hasty) + [
+    css(".outside [aria-label='Zoom in']"),
+    css("label:has([role=switch])"),
+    css("label:has([aria-label=Bleed]) .muted"),
+    "Height",
+    "Clearance",
+    "How far it’s folded",
+  ]
+  expect controls.size >= 34
+  var lost = List<Text>()
+  for control in controls {
+    for tab in [hasty, careful] { type_upsetting_entry(tab) }
+    careful.press_in("Short cover", "enter")
+    expect careful.count(css(".advice p")) == 1
+    if outcome(hasty, pointer, control) != outcome(careful, pointer, control) { lost.push(control) }
+  }
+
+  lost
+}
+
+test "a click on any control takes a field's entry, and then does its job once" {
+  set_time_limit(300s)
+  expect lost_controls(:mouse) == []
+}
+
+test "a tap on any control takes a field's entry, and then does its job once" {
+  set_time_limit(300s)
+  expect lost_controls(:finger) == []
+}
