@@ -6,7 +6,7 @@ A calculator for folded flyers and menus. It narrows the panels that tuck inside
 2. Read the folds, safe text areas and bleed from the two faces, where valleys are blue dashes and mountains are orange dashes and dots. Download either face as a true-size SVG template, or copy the measurements for your printer.
 3. See it end on in its envelope, with its weight and its postage band.
 
-A length can be typed as `8.5`, `8 1/2` or `210 mm`, and is taken at Enter or when you leave the field. The panels and the envelope's verdict use it as the field then shows it, to 0.01 mm or 0.0001 in, while the weight and the postage band use the sheet's and envelope's sizes as typed. The paper's thickness is always used as typed, and is shown to 0.001 mm or 0.0001 in.
+A length can be typed as `8.5`, `8 1/2` or `210 mm`, and is taken at Enter or when you leave the field. A click or a tap on any control, straight from a field, takes the entry and then does that control's job, once, with the new figures. The panels and the envelope's verdict use it as the field then shows it, to 0.01 mm or 0.0001 in, while the weight and the postage band use the sheet's and envelope's sizes as typed. The paper's thickness is always used as typed, and is shown to 0.001 mm or 0.0001 in.
 
 The browser keeps your design, and Copy link shares it. A design that's replaced by a link, by Start over or by Undo is kept under Earlier designs.
 

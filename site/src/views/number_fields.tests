@@ -1,4 +1,4 @@
-import test_tabs { BrowserTab, css, open_blank_tab, wait }
+import test_tabs { BrowserTab, css, open_tab, wait }
 
 import ./settings { click_slowly, enter }
 
@@ -13,6 +13,14 @@ fn click_with(tab: BrowserTab, pointer: Pointer, control: Str) {
   }
 }
 
+// Nothing has to scroll in this window, which could hide a move.
+fn open_tall_page() -> BrowserTab {
+  tab = open_tab("/")
+  tab.resize(1400, 2600)
+  tab.set_reduced_motion(true)
+  tab
+}
+
 // Taking this entry moves controls all over the page. It clears a refusal in the form, brings up a
 // warning in the results, and adds Earlier designs to the toolbar.
 fn type_upsetting_entry(tab: BrowserTab) {
@@ -24,14 +32,6 @@ fn type_upsetting_entry(tab: BrowserTab) {
   enter(tab, "Short cover", "26")
   tab.type("Short cover", "25")
   expect tab.count(css(".advice p")) == 0
-}
-
-// Nothing has to scroll in this window, which would hide a move.
-fn open_tall_window(browser: Str) -> BrowserTab {
-  tab = open_blank_tab(browser)
-  tab.resize(1400, 2600)
-  tab.set_reduced_motion(true)
-  tab
 }
 
 // These are read from the page, so that one that's added later is tried too.
@@ -53,9 +53,9 @@ fn outcome(tab: BrowserTab, pointer: Pointer, control: Str) -> List<Text> {
 
 // The controls that don't do the same straight from a field as they do after Enter.
 fn lost_controls(pointer: Pointer) -> List<Text> {
-  (hasty, careful) = (open_tall_window("hasty"), open_tall_window("careful"))
-  type_upsetting_entry(hasty)
-  controls = buttons_and_switches(hasty) + [
+  tab = open_tall_page()
+  type_upsetting_entry(tab)
+  controls = buttons_and_switches(tab) + [
     css(".outside [aria-label='Zoom in']"),
     css("label:has([role=switch])"),
     css("label:has([aria-label=Bleed]) .muted"),
@@ -66,10 +66,12 @@ fn lost_controls(pointer: Pointer) -> List<Text> {
   expect controls.size >= 34
   var lost = List<Text>()
   for control in controls {
-    for tab in [hasty, careful] { type_upsetting_entry(tab) }
-    careful.press_in("Short cover", "enter")
-    expect careful.count(css(".advice p")) == 1
-    if outcome(hasty, pointer, control) != outcome(careful, pointer, control) { lost.push(control) }
+    type_upsetting_entry(tab)
+    tab.press_in("Short cover", "enter")
+    expect tab.count(css(".advice p")) == 1
+    after_enter = outcome(tab, pointer, control)
+    type_upsetting_entry(tab)
+    if outcome(tab, pointer, control) != after_enter { lost.push(control) }
   }
 
   lost
@@ -83,4 +85,15 @@ test "a click on any control takes a field's entry, and then does its job once" 
 test "a tap on any control takes a field's entry, and then does its job once" {
   set_time_limit(300s)
   expect lost_controls(:finger) == []
+}
+
+test "an entry that leaves no figures isn't followed by a copy or a download of the old ones" {
+  set_time_limit(120s)
+  tab = open_tall_page()
+  tab.click("6 panels")
+  enter(tab, "Tuck allowance", "10")
+  tab.type("Width", "100")
+  click_with(tab, each(Pointer.all), each("Copy for your printer", "Inside template (SVG)"))
+  expect tab.is_visible("These panels don’t fit")
+  expect tab.copied() is none and tab.downloads().is_empty()
 }

@@ -36,12 +36,15 @@ pub view Preview(plan: Plan) {
       <button class="small" on.click={move_to(0.0)}>"Open it"</button>
       <input
         type="range"
+        id="how-far-folded"
         aria-label="How far it’s folded"
         min="0"
         max="1"
         step="0.01"
         value={edit @progress}
         on.input={move_to.stop()}
+        // A finger works a slider without giving it the focus, so a field would keep its entry.
+        on.pointerup={Window.focus("how-far-folded")}
       />
       <button class="small" on.click={move_to(1.0)}>"Fold it"</button>
     </div>
