@@ -1,23 +1,72 @@
 #!/usr/bin/env node
-// Checks printouts with their real page breaks, which a page test doesn't have.
+// Checks printouts with their real page breaks, which a page test doesn't have. For a longer
+// run, pass a number of designs to draw, as in `SITE=site/tmp/site test/printout.mjs 500`.
 import { withTab } from "./support/chromium.mjs";
 import { colorParts, hasArea, intersect, print } from "./support/printing.mjs";
 
 const papers = {
   "upright A4": [8.27, 11.69],
   "upright Letter": [8.5, 11],
+  "sideways A4": [11.69, 8.27],
+  "sideways Letter": [11, 8.5],
 };
-const usualMargin = 0.4;
+const [usualMargin, widestMargin] = [0.4, 0.75];
+const everyPaper = (...margins) =>
+  Object.keys(papers).flatMap((paper) => margins.map((margin) => [paper, margin]));
 
 const mm = (length) => Math.round(length * 1e6);
 const halvedA3 = { width: mm(420), height: mm(297), cross_fold: "halve_first" };
 const zigzagOf8 = { style: "zigzag", panels: 8 };
 
+// This has the longest summary and table, the longest figures, and all but one of the warnings.
+const fullest = {
+  unit: "inches",
+  width: mm(301),
+  height: mm(75),
+  grammage: 350,
+  thickness: mm(0.42),
+  fold: { style: "wrapped", panels: 8 },
+  cross_fold: "halve_last",
+  short_cover: mm(10),
+  allowance: mm(1),
+  safe_margin: mm(25),
+  rounds_to_ruler: false,
+  carrier: "usps",
+};
+
+// The same numbers are drawn on every run.
+let seed = 1;
+const between = (low, high) => low + ((seed = (seed * 48271) % 2147483647) % (high - low + 1));
+const oneOf = (...choices) => choices[between(0, choices.length - 1)];
+
+function drawnDesign() {
+  const [style, fewest, most] = oneOf(
+    ["half", 2, 2], ["roll", 3, 6], ["zigzag", 3, 8], ["gate", 3, 4], ["parallel", 4, 4], ["wrapped", 5, 8],
+  );
+  return {
+    unit: oneOf("millimeters", "inches"),
+    width: mm(between(200, oneOf(450, 1524))),
+    height: mm(between(51, oneOf(450, 1524))),
+    grammage: oneOf(150, 350),
+    fold: { style, panels: between(fewest, most) },
+    cross_fold: oneOf("uncrossed", "uncrossed", "halve_first", "halve_last"),
+    short_cover: mm(oneOf(0, between(1, 25))),
+    bleed: mm(oneOf(3, between(0, 25))),
+    safe_margin: mm(oneOf(5, 25)),
+    carrier: oneOf("royal_mail", "usps", "deutsche_post"),
+  };
+}
+
 // Each is a design, and the papers and margins to print it on.
 const jobs = [
-  [{}, [["upright A4", usualMargin], ["upright Letter", usualMargin]]],
-  [halvedA3, [["upright A4", usualMargin]]],
-  [{ ...halvedA3, fold: zigzagOf8, unit: "inches" }, [["upright A4", usualMargin]]],
+  ...[{}, halvedA3, { ...halvedA3, fold: zigzagOf8, unit: "inches" }, fullest].map((design) => [
+    design,
+    everyPaper(0, usualMargin, widestMargin),
+  ]),
+  ...Array.from({ length: Number(process.argv[2] ?? 20) }, () => [
+    drawnDesign(),
+    everyPaper(between(0, 100 * widestMargin) / 100),
+  ]),
 ];
 
 function* faults(parts, pages) {

@@ -37,8 +37,11 @@ export const hasArea = (box) => box.right - box.left > 1 && box.bottom - box.top
 function pageContents(pdf) {
   const text = pdf.toString("latin1");
   return [...text.matchAll(/\/Type \/Page\n.*?\/Contents (\d+) 0 R/gs)].map(([, number]) => {
-    const start = text.indexOf("stream\n", text.indexOf(`\n${number} 0 obj\n`)) + "stream\n".length;
-    return inflateSync(pdf.subarray(start, text.indexOf("\nendstream", start))).toString("latin1");
+    const header = text.indexOf(`\n${number} 0 obj\n`);
+    const start = text.indexOf("stream\n", header) + "stream\n".length;
+    const stream = pdf.subarray(start, text.indexOf("\nendstream", start));
+    const isCompressed = text.slice(header, start).includes("/FlateDecode");
+    return (isCompressed ? inflateSync(stream) : stream).toString("latin1");
   });
 }
 
