@@ -49,6 +49,12 @@ The front cover can stop up to 25.4 mm (1 in) short of the open edge, so that a 
 - **The printer's note** says that the cover is meant to be short, and gives the real difference.
 - **A sheet that's too narrow** gets "These panels don't fit", with the short cover among the things to reduce.
 
+## The printout
+
+These hold on A4 and Letter, upright or sideways, with margins up to 0.75 in.
+
+- **Nothing is covered or left out,** apart from the controls. A long table may break between its rows.
+
 ## What the owner has settled
 
 - **The tables stay, though they're unchecked.** The postage bands, envelope sizes and paper thicknesses are from memory, and so is the rule of thumb for the allowance. For one, the page calls a 60 × 55 mm envelope a Großbrief, which may be too small for one.

@@ -18,6 +18,17 @@ figure :global(.zoomable-buttons) { inset: auto 0 100% auto; scale: 0.85; transf
   .halved svg[role="img"] { max-height: 80vh }
 }
 
+/* A page may have to break among the faces, so they aren't printed in a grid (see style.css). */
+@media print {
+  .faces { display: flex }
+  .face { flex: 1 }
+}
+
+@media print and (width < 48.5rem) {
+  .faces { display: block }
+  .face + .face { margin-top: 1rem }
+}
+
 text { font-size: 15px; text-anchor: middle; fill: var(--foreground) }
 .width, .height, .position, .from-top { font-weight: 600 }
 .from-top.last { text-anchor: start }
