@@ -1,5 +1,5 @@
-import test_tabs { css, open_tab }
-import ./settings { enter, inside_widths, open_halved_menu }
+import test_tabs { BrowserTab, css, open_tab }
+import ./settings { enter, inside_widths, open_halved_menu, open_short_cover }
 
 with test_tabs
 
@@ -50,4 +50,54 @@ test "rows too short to fold or to write on get warnings, even if only the top o
   enter(tab, "Safe margin", "20")
   expect tab.texts(css(".advice p")) == ["The safe margin leaves no room for text on A1, B1, C1."]
   expect tab.count(css(".inside rect.safe")) == 3
+}
+
+fn summary(tab: BrowserTab) -> List<Text> { tab.texts(css(".facts p")) }
+
+fn printers_note(tab: BrowserTab) -> Text {
+  tab.click("Copy for your printer")
+  tab.copied() else panic("nothing was copied")
+}
+
+fn meant_to_be(strip: Str) -> Text {
+  "The front cover is {strip} short of the open edge. It’s meant to be, so don’t fold it flush."
+}
+
+const separately = "Make each crease separately, since no two of them line up."
+
+test "a half with a short cover says how short it really is, on screen and on paper" {
+  set_time_limit(120s)
+  tab = open_short_cover("Half", "10.01")
+  expect inside_widths(tab) == ["143.49", "153.51"]
+  tab.set_printing(each(false, true))
+  expect summary(tab) == ["One fold, off center, like a greeting card.", meant_to_be("10.02 mm")]
+}
+
+test "with no strip, the summary says nothing of a short cover" {
+  tab = open_short_cover("Half", "10.01")
+  tab.click("Gate")
+  expect summary(tab)
+    == ["Two flaps meet in the middle like doors. With four panels, it then folds in half."]
+  tab.click("Half")
+  enter(tab, "Short cover", each("", "0"))
+  expect summary(tab) == ["One fold down the middle, like a greeting card."]
+}
+
+test "a double parallel's creases are made separately, but only if it has a short cover" {
+  tab = open_short_cover("Double parallel", "10")
+  expect inside_widths(tab) == ["72.5", "82.5", "71", "71"]
+  description = "Three parallel folds, so two panels sit inside the other two."
+  expect summary(tab) == [description, meant_to_be("10 mm"), separately]
+  expect printers_note(tab).contains("1.5 mm\n{meant_to_be("10 mm")}\n{separately}\n\nOutside")
+  enter(tab, "Short cover", "")
+  expect inside_widths(tab) == ["75", "75", "73.5", "73.5"]
+  expect summary(tab)
+    == ["Folded in half, and in half again, so two panels sit inside the other two."]
+  expect printers_note(tab).contains("Tuck allowance: at least 1.5 mm\n\nOutside")
+}
+
+test "a roll with a short cover says so, and nothing of separate creases" {
+  tab = open_short_cover("Roll", "10")
+  expect summary(tab)[1..] == [meant_to_be("10 mm")]
+  expect printers_note(tab).contains("{meant_to_be("10 mm")}\n\nOutside")
 }
