@@ -1,4 +1,7 @@
 import test_tabs { BrowserTab, css, open_tab }
+import ../rules/fold { Style }
+import ../rules/folding { CrossFold }
+import ../rules/length { Unit }
 import ./settings { enter, inside_widths, open_halved_menu, open_short_cover }
 
 with test_tabs
@@ -100,4 +103,28 @@ test "a roll with a short cover says so, and nothing of separate creases" {
   tab = open_short_cover("Roll", "10")
   expect summary(tab)[1..] == [meant_to_be("10 mm")]
   expect printers_note(tab).contains("{meant_to_be("10 mm")}\n\nOutside")
+}
+
+// This goes by the panels that are drawn, and not by what was typed or which words the page has.
+test "in every style, the summary and the note describe the fold that's drawn" {
+  set_time_limit(120s)
+  (style, cross, unit) = (each(Style.all), each(CrossFold.all), each(Unit.all))
+  tab = open_tab("/")
+  tab.click(cross.label)
+  tab.click(unit.symbol)
+  for figure in ["0", "0.1 mm", "10.01 mm", "1 in"] {
+    tab.click("Half")
+    enter(tab, "Short cover", figure)
+    tab.click(style.label)
+    widths = inside_widths(tab).map(it => unit.ticks(unit.parse(it) else panic("it's a length")))
+    strip = widths[1] - widths[0]
+    has_strip = style != :gate and strip > 0
+    words = summary(tab).join(" ")
+    expect not (has_strip and (words.contains("middle") or words.contains("in half")))
+    for text in [words, printers_note(tab)] {
+      expect text.contains("short") == has_strip
+      expect not has_strip or text.contains(meant_to_be(unit.show(strip)))
+      expect text.contains("each crease separately") == (has_strip and style == :parallel)
+    }
+  }
 }
