@@ -46,7 +46,7 @@ The front cover can stop up to 25.4 mm (1 in) short of the open edge, so that a 
 - **The other panels** share the rest of the sheet. A zigzag's match B. Those that tuck in are narrower than both A and B by at least the allowance.
 - **Rounding only widens the strip.** Unlike the other lengths, the figure is rounded up to 0.01 mm or 0.0001 in, so 10 mm shows as 0.3938 in. Where the panels are rounded to the ruler, it goes up to the next mark. A half or a zigzag may add an odd 0.01 mm or 0.0001 in.
 - **The piece** includes the strip, so it's as wide as B, and the envelope and postage go by that.
-- **The printer's note** says that the cover is meant to be short, and gives the real difference.
+- **The summary and the printer's note** both say that the cover is meant to be short, and give the real difference. The summary is printed too. With a strip, a half isn't said to fold down the middle, nor a double parallel in half and in half again, and both texts say to make each of a double parallel's creases separately.
 - **A sheet that's too narrow** gets "These panels don't fit", with the short cover among the things to reduce.
 
 ## The printout

@@ -1,4 +1,5 @@
 // The job in plain words, to paste into a message to a printer.
+import ../rules/advice { short_cover_instructions }
 import ../rules/design { Design }
 import ../rules/faces { Face, creases, cross_stretches, spans }
 import ../rules/folding { Row }
@@ -17,11 +18,7 @@ pub fn write(design: Design, plan: Plan) -> Text {
     lines.push("Tuck allowance: at least {unit.show(layout.allowance)}")
   }
 
-  if layout.strip() is some(strip) {
-    intent = "It’s meant to be, so don’t fold it flush."
-    lines.push("The front cover is {unit.show(strip)} short of the open edge. {intent}")
-  }
-
+  lines.append(short_cover_instructions(plan))
   if plan.cross.order() is some(order) {
     (top, bottom) = (unit.show(plan.row_height(:top)), unit.show(plan.row_height(:bottom)))
     lines.push("Rows: {top} at the top (row 1), {bottom} at the bottom (row 2)")

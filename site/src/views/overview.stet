@@ -1,5 +1,5 @@
 // The folding model, and the figures that are asked for first.
-import ../rules/advice { warnings }
+import ../rules/advice { short_cover_instructions, warnings }
 import ../state
 import ../rules/plan { Plan }
 import ../rules/mailing { Mailing }
@@ -13,7 +13,8 @@ pub view Overview(plan: Plan, mailing: Mailing) {
     <Preview plan={plan}/>
     <div class="facts">
       <h2>{plan.folding().title()}</h2>
-      <p class="muted">{plan.layout.fold.style.description()}</p>
+      <p class="muted">{plan.layout.fold.style.description(plan.layout.strip() is not none)}</p>
+      for line in short_cover_instructions(plan) { <p>{line}</p> }
       if plan.cross.order() is some(order) { <p class="muted">{order}</p> }
       <dl>
         <dt>"Folded size"</dt>
