@@ -16,6 +16,8 @@ const everyPaper = (...margins) =>
 
 const mm = (length) => Math.round(length * 1e6);
 const halvedA3 = { width: mm(420), height: mm(297), cross_fold: "halve_first" };
+const turnedLegal = { unit: "inches", width: mm(215.9), height: mm(355.6) };
+const turnedA4 = { width: mm(210), height: mm(297) };
 const zigzagOf8 = { style: "zigzag", panels: 8 };
 
 // This has the longest summary and table, the longest figures, and all but one of the warnings.
@@ -59,6 +61,8 @@ function drawnDesign() {
 
 // Each is a design, and the papers and margins to print it on.
 const jobs = [
+  [turnedLegal, [["upright Letter", usualMargin]]],
+  [turnedA4, [["sideways A4", usualMargin]]],
   ...[{}, halvedA3, { ...halvedA3, fold: zigzagOf8, unit: "inches" }, fullest].map((design) => [
     design,
     everyPaper(0, usualMargin, widestMargin),
@@ -73,6 +77,7 @@ function* faults(parts, pages) {
   for (const [number, part] of parts.entries()) {
     const boxes = pages.flat().filter((box) => box.part == number);
     if (part.isWanted && boxes.length == 0) yield `${part.name} is left out`;
+    if (part.name.includes("face. Its") && boxes.length > 1) yield `${part.name} is cut`;
   }
   for (const [index, page] of pages.entries()) {
     for (const [position, one] of page.entries()) {
