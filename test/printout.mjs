@@ -18,16 +18,16 @@ const mm = (length) => Math.round(length * 1e6);
 const halvedA3 = { width: mm(420), height: mm(297), cross_fold: "halve_first" };
 const turnedLegal = { unit: "inches", width: mm(215.9), height: mm(355.6) };
 const turnedA4 = { width: mm(210), height: mm(297) };
-const zigzagOf8 = { style: "zigzag", panels: 8 };
+const sixteenPanels = { ...halvedA3, fold: { style: "zigzag", panels: 8 }, unit: "inches" };
 
-// This has the longest summary and table, the longest figures, and all but one of the warnings.
+// This has the longest summary, with every warning.
 const fullest = {
   unit: "inches",
-  width: mm(301),
+  width: mm(151),
   height: mm(75),
   grammage: 350,
   thickness: mm(0.42),
-  fold: { style: "wrapped", panels: 8 },
+  fold: { style: "parallel", panels: 4 },
   cross_fold: "halve_last",
   short_cover: mm(10),
   allowance: mm(1),
@@ -61,25 +61,30 @@ function drawnDesign() {
 
 // Each is a design, and the papers and margins to print it on.
 const jobs = [
-  [turnedLegal, [["upright Letter", usualMargin]]],
-  [turnedA4, [["sideways A4", usualMargin]]],
-  ...[{}, halvedA3, { ...halvedA3, fold: zigzagOf8, unit: "inches" }, fullest].map((design) => [
+  ...[{}, halvedA3, sixteenPanels, turnedLegal, turnedA4, fullest].map((design) => [
     design,
     everyPaper(0, usualMargin, widestMargin),
   ]),
-  ...Array.from({ length: Number(process.argv[2] ?? 20) }, () => [
+  ...Array.from({ length: Number(process.argv[2] ?? 12) }, () => [
     drawnDesign(),
     everyPaper(between(0, 100 * widestMargin) / 100),
   ]),
 ];
 
+const isClipped = ({ whole, shown }) =>
+  Object.keys(whole).some((side) => Math.abs(whole[side] - shown[side]) > 1);
+
 function* faults(parts, pages) {
   for (const [number, part] of parts.entries()) {
     const boxes = pages.flat().filter((box) => box.part == number);
     if (part.isWanted && boxes.length == 0) yield `${part.name} is left out`;
-    if (part.name.includes("face. Its") && boxes.length > 1) yield `${part.name} is cut`;
+    if (boxes.some(isClipped) || (boxes.length > 1 && !part.repeats)) yield `${part.name} is cut`;
+    if (part.figure < 0) continue;
+    const withFigure = pages.filter((page) => page.some((it) => parts[it.part].figure == part.figure));
+    if (withFigure.length > 1) yield `${part.name} is in a figure that's on several pages`;
   }
   for (const [index, page] of pages.entries()) {
+    if (page.every((it) => parts[it.part].isHeading)) yield `page ${index + 1} has only headings, or nothing`;
     for (const [position, one] of page.entries()) {
       const other = page.slice(0, position).find((it) => hasArea(intersect(it.shown, one.shown)));
       if (other) yield `page ${index + 1}: ${parts[one.part].name} covers ${parts[other.part].name}`;

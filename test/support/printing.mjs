@@ -16,6 +16,9 @@ export function colorParts() {
     const name = element.getAttribute("aria-label") ?? element.textContent.trim().slice(0, 40);
     parts.push({
       name: `<${element.localName}> “${name}”`,
+      isHeading: !!element.closest("hgroup, h2, .verdict, figcaption, thead"),
+      figure: [...document.querySelectorAll("figure")].indexOf(element.closest("figure")),
+      repeats: !!element.closest("thead"),
       isWanted: !!element.closest("hgroup, .results") && !element.closest("button, .field, label"),
     });
   };
