@@ -54,6 +54,7 @@ The front cover can stop up to 25.4 mm (1 in) short of the open edge, so that a 
 These hold on A4 and Letter, upright or sideways, with margins up to 0.75 in.
 
 - **Nothing is covered or left out,** apart from the controls. A long table may break between its rows.
+- **Each face is whole on one page,** with its caption, so a tall one is drawn smaller. No page is blank, or has only a heading or a caption.
 
 ## What the owner has settled
 

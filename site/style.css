@@ -110,13 +110,19 @@ figcaption strong { margin-right: 0.25rem; color: var(--foreground) }
 @media print {
   html, body { background: none }
   .settings, .toolbar, .segmented, .zoomable-buttons { display: none }
-  .masthead, .workbench { display: block; padding: 0 0.75rem 1rem }
+  .masthead, .workbench { display: block; padding: 0 0.75rem }
+  .masthead { margin-bottom: 1rem }
 
   /* When a page break pushes part of a grid down, Chromium prints the next row on top of it. */
   .results, .results > section { display: block }
   .results > section { padding: 0; border: 0; break-inside: avoid }
   .results > section + section { margin-top: 1.25rem }
   .results > section > * + * { margin-block: 1rem 0 }
+
+  /* The summary follows the title, even if its warnings then need a page of their own. */
+  .results > section:first-child { break-inside: auto }
+  .overview, .advice, .legend, .results p, .results tr { break-inside: avoid }
+  .card-heading { break-after: avoid }
 
   /* Paper can't be scrolled, so a table that's too wide has to wrap. */
   .measurements :is(th, td) { white-space: normal }

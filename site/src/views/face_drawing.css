@@ -14,12 +14,10 @@ figure :global(.zoomable-buttons) { inset: auto 0 100% auto; scale: 0.85; transf
 @media print {
   figure :global(.zoomable-picture) { scale: none !important; translate: none !important; transition: none }
 
-  /* An upright A3 or Tabloid would otherwise run off the foot of the page. */
-  .halved svg[role="img"] { max-height: 80vh }
-}
+  /* A tall face shrinks to fit on one page, along with its caption and the heading above. */
+  svg[role="img"] { max-height: 80vh }
 
-/* A page may have to break among the faces, so they aren't printed in a grid (see style.css). */
-@media print {
+  /* A page may have to break among the faces, so they aren't printed in a grid (see style.css). */
   .faces { display: flex }
   .face { flex: 1 }
 }
