@@ -1,4 +1,4 @@
-import test_tabs { BrowserTab, css, open_tab, role, wait }
+import test_tabs { BrowserTab, css, open_blank_tab, open_tab, role, wait }
 
 import ./settings { enter, inside_widths, open_halved_menu, open_short_cover }
 
@@ -224,4 +224,37 @@ test "it still calculates when the browser can't save" {
   tab.click("Half")
   enter(tab, "Width", "300")
   expect inside_widths(tab) == ["150", "150"]
+}
+
+// Unlike `set_storage_full`, this leaves real room, so a shorter design can still be saved over a
+// longer one. Stet takes about 100 characters of that room for itself.
+fn fill_storage(tab: BrowserTab, room: Int) {
+  used = tab.stored_keys(:local).sum(key => key.size + (tab.stored(:local, key) else "").size)
+  tab.store(:local, "filler", "x".repeat(5 * 1024 * 1024 - used - "filler".size - room))
+}
+
+test "with the storage nearly full, Start over or a link leaves the saved design, and says why" {
+  set_time_limit(120s)
+  tab = open_short_cover("Half", "10")
+  enter(tab, "Width", "301")
+  fill_storage(tab, 200)
+  if each(true, false) { tab.click("Start over") } else { tab.visit(link_to(400)) }
+  notices = tab.texts(css("body"))[0]
+  enter(tab, "Bleed", "4")
+  tab.reload()
+  expect inside_widths(tab) == ["145.5", "155.5"] and tab.value("Short cover") == "10"
+  expect notices.contains("Your design wasn’t replaced, because this browser’s storage is too full")
+  expect not notices.contains("Undo")
+}
+
+test "a browser that can save nothing still opens a link, starts over and goes back" {
+  tab = open_blank_tab()
+  tab.set_storage_full(true)
+  tab.visit(link_to(400))
+  expect inside_widths(tab) == ["134", "134", "132"]
+  tab.click("Start over")
+  expect inside_widths(tab) == ["99.5", "99.5", "98"]
+  tab.click("Earlier designs")
+  tab.click("Roll fold, 3 panels, 400 × 210 mm, 150 gsm")
+  expect inside_widths(tab) == ["134", "134", "132"]
 }
