@@ -1,5 +1,7 @@
+import json
 import test_tabs { BrowserTab, css, open_blank_tab, open_tab, role, wait }
 
+import ../rules/earlier { EarlierDesigns }
 import ./settings { enter, inside_widths, open_halved_menu, open_short_cover }
 
 with test_tabs
@@ -257,4 +259,64 @@ test "a browser that can save nothing still opens a link, starts over and goes b
   tab.click("Earlier designs")
   tab.click("Roll fold, 3 panels, 400 × 210 mm, 150 gsm")
   expect inside_widths(tab) == ["134", "134", "132"]
+}
+
+// The widths of the designs that would still be there after a reload.
+fn saved_widths(tab: BrowserTab) -> List<Text> {
+  design = json.try_decode<Design>(tab.stored(:local, "design") else "") else Design {}
+  earlier =
+    json.try_decode<EarlierDesigns>(tab.stored(:local, "earlier") else "") else EarlierDesigns()
+  ([design] + earlier.designs).map(it => it.unit.number(it.ticks(:width)))
+}
+
+type Act = edit_width | open_link | start_over | undo | go_back | reload
+
+// A design may only leave the storage once its own width has been edited, or if it's the default.
+fn act_without_loss(tab: BrowserTab, act: Act, number: Int, edit edited: List<Text>) {
+  before = saved_widths(tab)
+  match act {
+    :edit_width => {
+      edited.push(tab.value("Width"))
+      enter(tab, "Width", "{302 + number}")
+    }
+    :open_link => tab.visit(link_to(400 + number))
+    :start_over => if tab.is_enabled("Start over") { tab.click("Start over") }
+    :undo => if tab.is_visible("Undo") {
+      tab.press("f8")
+      tab.press("enter")
+    }
+    :go_back => if tab.is_visible("Earlier designs") {
+      tab.press_in("Earlier designs", "enter")
+      tab.press("enter")
+    }
+    :reload => tab.reload()
+  }
+
+  after = saved_widths(tab)
+  expect before.filter(it => not after.has(it) and not edited.has(it) and it != "297") == []
+}
+
+type Acts = List<(Act, Bool)> where it.size <= 5
+
+test "whenever saving fails, a saved design is kept until it's edited" (acts: Acts) {
+  set_time_limit(120s)
+  tab = open_tab(link_to(301))
+  var edited = List<Text>()
+  for number, (act, is_full) in acts {
+    tab.set_storage_full(is_full)
+    act_without_loss(tab, act, number, edit edited)
+  }
+}
+
+// A design takes about 300 characters, so the room runs out at each stage in turn.
+test "however little room there is, a saved design is kept until it's edited" {
+  set_time_limit(120s)
+  tab = open_tab(link_to(301))
+  fill_storage(tab, each(200, 450, 750, 1050, 1350))
+  var edited = List<Text>()
+  acts: List<Act> = [
+    :start_over, :edit_width, :undo, :open_link, :edit_width, :go_back, :open_link, :reload,
+    :open_link, :undo, :start_over, :edit_width, :go_back,
+  ]
+  for number, act in acts { act_without_loss(tab, act, number, edit edited) }
 }
