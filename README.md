@@ -8,7 +8,7 @@ A calculator for folded flyers and menus. It narrows the panels that tuck inside
 
 A length can be typed as `8.5`, `8 1/2` or `210 mm`, and is taken at Enter or when you leave the field. A click or a tap on any control, straight from a field, takes the entry and then does that control's job, once, with the new figures. The panels and the envelope's verdict use it as the field then shows it, to 0.01 mm or 0.0001 in, while the weight and the postage band use the sheet's and envelope's sizes as typed. The paper's thickness is always used as typed, and is shown to 0.001 mm or 0.0001 in.
 
-The browser keeps your design, and Copy link shares it. A design that's replaced by a link, by Start over or by Undo is kept under Earlier designs.
+The browser keeps your design, and Copy link shares it. A design that's replaced by a link, by Start over or by Undo is kept under Earlier designs. If the browser's storage is too full for that, a saved design isn't replaced, and the page says why. A browser that has saved nothing still opens links and calculates.
 
 It's written in Stet, whose pages are experimental, and it has only been tried in Chromium.
 
@@ -130,7 +130,7 @@ These are proved for every design, within the limits under "Where the proofs sto
 
 | Saved work | Claims |
 |-|-|
-| A design that's put in the list of earlier ones stays in it. Putting each replaced design there, and saving the list, are only tested. If the browser's storage is full, a replaced design can be lost (see REVIEWS.md). | `EarlierDesigns`, `EarlierDesigns.keep` |
+| A design that's put in the list of earlier ones stays in it. Putting each replaced design there, saving the list, and refusing to replace a saved design when that fails are only tested. | `EarlierDesigns`, `EarlierDesigns.keep` |
 
 ### Where the proofs stop
 

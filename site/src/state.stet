@@ -1,4 +1,5 @@
 // The design that's being edited, which the browser keeps, and what follows from it.
+import json
 import storage
 import widgets/toasts
 
@@ -20,22 +21,52 @@ pub fn change<E>(make_change: pure fn(edit Design) fails E) fails E { @saved.cha
 
 pub fn enter(measure: Measure, length: Nanometers?) { change(it => it.enter(measure, length)) }
 
-// Replaces the whole design, and offers the old one back.
+// Replaces the whole design and offers the old one back, or else says why it can't.
 pub action replace_design(next: Design, notice: Text) {
   overlap if running
 
   previous = copy @current
   if next == previous { return }
-  switch_to(next)
-  if await toasts.show_with_button(notice, "Undo") { switch_to(previous) }
+  if not switch_to(next) { return }
+  if await toasts.show_with_button(notice, "Undo") { _ = switch_to(previous) }
 }
 
-// The design that's leaving is saved first, so there's no moment when it's in neither slot.
-fn switch_to(next: Design) {
+// The design that's leaving is saved first, so there's no moment when it's in neither slot. If that
+// fails, the saved design stays, since even an unsaved replacement would erase it at a later edit.
+fn switch_to(next: Design) -> Bool {
   @saved.read_again()
   leaving = copy @current
-  @set_aside.change(it => it.keep(leaving))
+
+  // These two differ if the latest edit couldn't be saved.
+  stored = stored_design()
+  @set_aside.change(it => {
+    if stored != Design {} { it.keep(stored) }
+    it.keep(leaving)
+  })
+
+  if stored != Design {} and not stored_earlier().designs.has(stored) {
+    explain_refusal()
+    return false
+  }
+
   @saved.set(next)
+  true
+}
+
+// A slot goes on showing a value that it couldn't save, so these read what a reload would find.
+fn stored_design() -> Design {
+  json.try_decode<Design>(Storage.get(:local, "design") else "") else Design {}
+}
+
+fn stored_earlier() -> EarlierDesigns {
+  json.try_decode<EarlierDesigns>(Storage.get(:local, "earlier") else "") else EarlierDesigns()
+}
+
+action explain_refusal() {
+  skip if running
+
+  notice = "Your design wasn’t replaced, because this browser’s storage is too full to keep a copy."
+  _ = await toasts.show_with_button(notice, "OK", kind: :error, duration: 0s)
 }
 
 // Every tab shows the same design, so this one's figures are now those of another job.

@@ -249,6 +249,16 @@ test "with the storage nearly full, Start over or a link leaves the saved design
   expect not notices.contains("Undo")
 }
 
+test "a design that couldn't be replaced can be once there's room" {
+  tab = open_tab(link_to(301))
+  tab.set_storage_full(true)
+  for _ in 0..2 { tab.click("Start over") }
+  expect tab.value("Width") == "301" and tab.count(css("[data-kind=error]")) == 1
+  tab.set_storage_full(false)
+  tab.click("Start over")
+  expect saved_widths(tab)[..2] == ["297", "301"]
+}
+
 test "a browser that can save nothing still opens a link, starts over and goes back" {
   tab = open_blank_tab()
   tab.set_storage_full(true)
@@ -306,6 +316,15 @@ test "whenever saving fails, a saved design is kept until it's edited" (acts: Ac
     tab.set_storage_full(is_full)
     act_without_loss(tab, act, number, edit edited)
   }
+}
+
+test "an edit that can be saved doesn't finish a replacement that couldn't" {
+  tab = open_tab(link_to(301))
+  tab.set_storage_full(true)
+  tab.visit(link_to(400))
+  tab.set_storage_full(false)
+  enter(tab, "Bleed", "4")
+  expect saved_widths(tab).has("301")
 }
 
 // A design takes about 300 characters, so the room runs out at each stage in turn.
