@@ -59,12 +59,13 @@ function drawnDesign() {
   };
 }
 
-// Each is a design, and the papers and margins to print it on.
+// Each is a design, the papers and margins to print it on, and anything to do in the page first.
 const jobs = [
   ...[{}, halvedA3, sixteenPanels, turnedLegal, turnedA4, fullest].map((design) => [
     design,
     everyPaper(0, usualMargin, widestMargin),
   ]),
+  [{ copies: 2 }, everyPaper(usualMargin), failToSave],
   ...Array.from({ length: Number(process.argv[2] ?? 12) }, () => [
     drawnDesign(),
     everyPaper(between(0, 100 * widestMargin) / 100),
@@ -92,10 +93,20 @@ function* faults(parts, pages) {
   }
 }
 
+// This runs in the page, and brings up the notices that float over it when it can't save.
+async function failToSave() {
+  Storage.prototype.setItem = () => {
+    throw new DOMException("full", "QuotaExceededError");
+  };
+  [...document.querySelectorAll("button")].find((it) => it.innerText == "Start over").click();
+  while (!document.body.innerText.includes("be saved")) await new Promise(requestAnimationFrame);
+}
+
 let [printed, spoiled] = [0, 0];
 await withTab(process.env.SITE, async (tab) => {
-  for (const [design, setups] of jobs) {
+  for (const [design, setups, prepare] of jobs) {
     await tab.visit(`/?design=${encodeURIComponent(JSON.stringify(design))}`);
+    if (prepare) await tab.run(prepare);
     const parts = await tab.run(colorParts);
     if (parts.filter((it) => it.isWanted).length < 50) throw Error("the page has no figures");
     for (const [paper, margin] of setups) {
