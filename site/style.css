@@ -108,7 +108,7 @@ figcaption strong { margin-right: 0.25rem; color: var(--foreground) }
 }
 
 @media print {
-  html, body { background: none }
+  html, body { padding: 0; background: none }
   .settings, .toolbar, .segmented, .zoomable-buttons { display: none }
   .masthead, .workbench { display: block; padding: 0 0.75rem }
   .masthead { margin-bottom: 1rem }
