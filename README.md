@@ -13,13 +13,9 @@ The browser keeps your design, and Copy link shares it. A design that's replaced
 It's written in Stet, whose pages are experimental, and it has only been tried in Chromium.
 
     stet run --watch    # serves the page, and needs Node 22.15 or later
-    stet test           # runs the tests
+    stet test           # runs the tests, and with --scripts checks the printout too
     stet prove          # proves the claims
     stet release        # writes the site to site/dist
-
-## A question for the owner
-
-**Does a panel that tucks in have to be narrower than a short cover?** The page says yes, since the brief has it "always narrower by at least the allowance" than a panel that it's inside. So an A4 roll of three with a short cover of 10 mm is 96.5, 106.5 and 94 mm. To clear the spine, C would only have to be narrower than B, which would give 93, 103 and 101 mm. It matters most in a double parallel, whose inner crease ends up the strip's width farther from the spine, so that the two can't be made in one fold.
 
 ## Cross folds
 
@@ -58,6 +54,9 @@ These hold on A4 and Letter, upright or sideways, with margins up to 0.75 in.
 
 ## What the owner has settled
 
+- **A panel that tucks in is narrower than a short cover too.** So an A4 roll of three with a short cover of 10 mm is 96.5, 106.5 and 94 mm. That has two costs. A double parallel's creases don't line up, and are made separately. And a roll may need a larger envelope: with 12 mm, that roll needs a C6/5, where it would go in a DL if C only had to clear the spine.
+- **A cross fold has no allowance.** The two rows have the same widths and height, even where one bends inside the other.
+- **"Smallest that fits" ignores the carrier.** It may pick an envelope that the carrier won't take as a letter, or charges more for than a larger one.
 - **The tables stay, though they're unchecked.** The postage bands, envelope sizes and paper thicknesses are from memory, and so is the rule of thumb for the allowance. For one, the page calls a 60 × 55 mm envelope a Großbrief, which may be too small for one.
 - **Postage counts the paper pressed flat.** Exactly 5 mm is a Royal Mail Letter, with no caution about springy folds.
 - **Tabs share one design.** Two links can't be compared side by side, since both tabs show the later one.
@@ -138,7 +137,7 @@ These are proved for every design, within the limits under "Where the proofs sto
 - They take the sheet, the envelope, the allowance and the clearance to the nearest 0.01 mm or 0.0001 in. Against figures with more digits, a clearance can be short by up to 0.015 mm, and an allowance by 0.005 mm.
 - They fold ideal paper, whose creases take up no width. Only the allowance and the clearance make room for a real bend.
 - A cross fold has no allowance of its own. The rows are equal in height and in width, even where one bends inside the other.
-- They describe the finished piece, and not the steps that fold it. A double parallel with a short cover keeps every rule here, but can't simply be folded in half twice.
+- They describe the finished piece, and not the steps that fold it. A double parallel with a short cover keeps every rule here, but can't simply be folded in half twice. That the page says so is only tested.
 - They take the order and number of each style's layers as given, along with the tables of sheets, papers, envelopes and bands, the weight and thickness of an envelope's paper, and the usual bleed, safe margin and clearance. The tests' figures for those tables haven't been checked against published ones.
 - Working out the panels, with each one's tuck, layer and role, is proved never to stop with an error. Most other claims only say that an answer is right if there is one, and any overflow or index that isn't proved safe is checked as the page runs. `stet prove` lists no function as assumed.
 
@@ -152,8 +151,12 @@ These are proved for every design, within the limits under "Where the proofs sto
 - Which panels are a gate's front cover without a cross fold, which is the back cover unless it's halved last, and which panels besides the covers are upside down.
 - Turning the stretches of crease into lines, and the order in which the model makes its folds.
 - All that the page shows, draws, saves, shares and exports. Page tests compare its figures with ones that were worked out by hand.
+- That a click or a tap straight from a field does what it would after Enter. That's tried on the page's buttons, its switch, its slider and other fields. Its drop-down lists were only tried by hand.
+- That the summary and the printer's note describe the fold that's drawn, in every style, cross fold and unit.
+- That replacing a saved design doesn't lose it, with saving that fails at any step, and with real storage that's nearly full.
+- The rules under "The printout". test/printout.mjs has Chromium print PDFs, and reads back where each drawing and piece of text landed. It takes a drawing as a whole, so it doesn't compare the labels inside one.
 
-Tests check that zooming doesn't change the printout, that a halved face and its table fit a printed page, that a 16-panel zigzag's labels don't overlap on a phone, and that a 2 mm cover's figures don't either. Otherwise the printout, the creases' colors and dark mode have only been looked at, and the templates haven't been opened in a design program.
+Tests also check that zooming doesn't change the printout, that a 16-panel zigzag's labels don't overlap on a phone, and that a 2 mm cover's figures don't either. The creases' colors and dark mode have only been looked at, and the templates haven't been opened in a design program.
 
 ## The code
 

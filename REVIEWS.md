@@ -1,5 +1,7 @@
 # Reviews
 
+Three of the bugs below are still open: the first review's 3 (a tab doesn't always say that its design was replaced) and 4 (a refusal stays after a good entry), and the second's 3 (two links that open at the same moment). README.md has the questions that the owner has since settled.
+
 ## 2027-01-08, after short covers (675e72c)
 
 Four bugs, and none in the measurements themselves.
