@@ -259,6 +259,17 @@ test "a design that couldn't be replaced can be once there's room" {
   expect saved_widths(tab)[..2] == ["297", "301"]
 }
 
+test "a tab that couldn't save can start over once there's room, and keeps another tab's designs" {
+  tab = open_tab(link_to(301))
+  tab.set_storage_full(true)
+  tab.click("Start over")
+  tab.set_storage_full(false)
+  other = open_tab(link_to(400))
+  other.visit(link_to(401))
+  tab.click("Start over")
+  expect saved_widths(tab) == ["297", "401", "400", "301", "297"]
+}
+
 test "a browser that can save nothing still opens a link, starts over and goes back" {
   tab = open_blank_tab()
   tab.set_storage_full(true)
