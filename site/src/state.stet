@@ -35,14 +35,13 @@ pub action replace_design(next: Design, notice: Text) {
 // fails, the saved design stays, since even an unsaved replacement would erase it at a later edit.
 fn switch_to(next: Design) -> Bool {
   @saved.read_again()
-  leaving = copy @current
+  stored = stored_design()
+  var kept = earlier_from_every_tab()
 
   // These two differ if the latest edit couldn't be saved.
-  stored = stored_design()
-  @set_aside.change(it => {
-    if stored != Design {} { it.keep(stored) }
-    it.keep(leaving)
-  })
+  if stored != Design {} { kept.keep(stored) }
+  kept.keep(@current)
+  @set_aside.set(kept)
 
   if stored != Design {} and not stored_earlier().designs.has(stored) {
     explain_refusal()
@@ -60,6 +59,17 @@ fn stored_design() -> Design {
 
 fn stored_earlier() -> EarlierDesigns {
   json.try_decode<EarlierDesigns>(Storage.get(:local, "earlier") else "") else EarlierDesigns()
+}
+
+// A slot that has failed to save stops following other tabs, so the two lists are joined here.
+fn earlier_from_every_tab() -> EarlierDesigns {
+  var kept = stored_earlier()
+  if not @set_aside.has_failed { return kept }
+  for design in reverse @set_aside.value.designs {
+    if not kept.designs.has(design) { kept.keep(design) }
+  }
+
+  kept
 }
 
 action explain_refusal() {
