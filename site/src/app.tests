@@ -2,7 +2,7 @@ import json
 import test_tabs { BrowserTab, css, open_tab }
 
 import ./rules/design { Design }
-import ./views/settings { enter }
+import ./page_helpers { enter }
 
 with test_tabs
 

@@ -1,5 +1,5 @@
 import test_tabs { BrowserTab, css, open_tab }
-import ./settings { enter, inside_widths, open_halved_menu, open_map, open_short_cover }
+import ../page_helpers { enter, inside_widths, open_halved_menu, open_map, open_short_cover }
 
 with test_tabs
 

@@ -1,5 +1,7 @@
 import test_tabs { css, open_tab, wait }
-import ./settings { click_slowly, enter, open_halved_menu, open_map, open_short_cover }
+import ../page_helpers {
+  click_slowly, copy_printers_note, enter, open_halved_menu, open_map, open_short_cover,
+}
 
 with test_tabs
 
@@ -7,8 +9,7 @@ test "the printer gets both faces, with a figure that was still being typed" {
   tab = open_tab("/")
   tab.click("Double parallel")
   tab.type("Tuck allowance", "2")
-  tab.click("Copy for your printer")
-  expect tab.copied() == """
+  expect copy_printers_note(tab) == """
     Double parallel fold, 4 panels
     Trimmed sheet: 297 × 210 mm
     With 3 mm bleed: 303 × 216 mm
@@ -29,8 +30,7 @@ test "the printer gets both faces, with a figure that was still being typed" {
 test "the printer is told which paper was chosen" {
   tab = open_tab("/")
   tab.type("Paper stock", "Uncoated card, 350 gsm")
-  tab.click("Copy for your printer")
-  note = tab.copied() else panic("nothing was copied")
+  note = copy_printers_note(tab)
   expect note.contains("Paper: 350 gsm, 0.42 mm thick\nTuck allowance: at least 2.5 mm\n")
 }
 
@@ -38,12 +38,10 @@ test "a thickness is shown and passed on to the micron" {
   tab = open_tab("/")
   enter(tab, "Thickness", "0.0041 in")
   expect tab.value("Thickness") == "0.104"
-  tab.click("Copy for your printer")
-  expect tab.copied()?.contains("Paper: 150 gsm, 0.104 mm thick\n") == true
+  expect copy_printers_note(tab).contains("Paper: 150 gsm, 0.104 mm thick\n")
   tab.click("in")
   expect tab.value("Thickness") == "0.0041"
-  tab.click("Copy for your printer")
-  expect tab.copied()?.contains("Paper: 150 gsm, 0.0041 in thick\n") == true
+  expect copy_printers_note(tab).contains("Paper: 150 gsm, 0.0041 in thick\n")
 }
 
 test "each template is at true size, with its own face's folds" {
@@ -71,8 +69,7 @@ test "an entered bleed reaches the page, the note and the template" {
   tab = open_tab("/")
   enter(tab, "Bleed", "7")
   expect tab.is_visible("311 × 224 mm") and tab.is_visible("Bleed, 7 mm, trimmed off")
-  tab.click("Copy for your printer")
-  note = tab.copied() else panic("nothing was copied")
+  note = copy_printers_note(tab)
   expect note.contains("Trimmed sheet: 297 × 210 mm\nWith 7 mm bleed: 311 × 224 mm\n")
   tab.click("Inside template (SVG)")
   template = tab.downloads()[0].text()
@@ -86,8 +83,7 @@ test "an entered bleed reaches the page, the note and the template" {
 test "the printer gets a halved sheet's rows, the order of its folds, and every stretch" {
   tab = open_halved_menu()
   enter(tab, "Height", "420.01")
-  tab.click("Copy for your printer")
-  expect tab.copied() == """
+  expect copy_printers_note(tab) == """
     Roll fold, 3 panels, halve first
     Trimmed sheet: 297 × 420.01 mm
     With 3 mm bleed: 303 × 426.01 mm
@@ -117,8 +113,7 @@ test "the printer gets a halved sheet's rows, the order of its folds, and every 
 
 test "the printer is told when the cross fold comes last" {
   tab = open_map("Gate", 3)
-  tab.click("Copy for your printer")
-  expect tab.copied() == """
+  expect copy_printers_note(tab) == """
     Gate fold, 3 panels, halve last
     Trimmed sheet: 420 × 297 mm
     With 3 mm bleed: 426 × 303 mm
@@ -186,8 +181,7 @@ test "a halved sheet's template has a safe area and a label for each panel" {
 
 test "the printer is told how short the cover really is, and not to fold it flush" {
   tab = open_short_cover("Half", "10.01")
-  tab.click("Copy for your printer")
-  expect tab.copied() == """
+  expect copy_printers_note(tab) == """
     Half fold, 2 panels
     Trimmed sheet: 297 × 210 mm
     With 3 mm bleed: 303 × 216 mm
@@ -209,8 +203,7 @@ test "the note says nothing of a short cover for a gate, or for one of 0" {
   (figure, style) = each(("10", "Gate"), ("0", "Half"))
   tab = open_short_cover("Half", figure)
   tab.click(style)
-  tab.click("Copy for your printer")
-  expect tab.copied()?.contains("short") == false
+  expect not copy_printers_note(tab).contains("short")
 }
 
 test "the templates have a short cover's fold, safe area and width" {

@@ -1,5 +1,5 @@
 import test_tabs { BrowserTab, css, open_tab, wait }
-import ./settings { enter, open_halved_menu, open_map, open_short_cover }
+import ../page_helpers { enter, open_halved_menu, open_map, open_short_cover }
 
 with test_tabs
 

@@ -1,6 +1,6 @@
 import test_tabs { BrowserTab, css, open_tab, wait }
 
-import ./settings { click_slowly, enter }
+import ../page_helpers { click_slowly, enter }
 
 with test_tabs
 

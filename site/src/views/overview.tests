@@ -2,7 +2,9 @@ import test_tabs { BrowserTab, css, open_tab }
 import ../rules/fold { Style }
 import ../rules/folding { CrossFold }
 import ../rules/length { Unit }
-import ./settings { enter, inside_widths, open_halved_menu, open_short_cover }
+import ../page_helpers {
+  copy_printers_note, enter, inside_widths, open_halved_menu, open_short_cover,
+}
 
 with test_tabs
 
@@ -57,11 +59,6 @@ test "rows too short to fold or to write on get warnings, even if only the top o
 
 fn summary(tab: BrowserTab) -> List<Text> { tab.texts(css(".facts p")) }
 
-fn printers_note(tab: BrowserTab) -> Text {
-  tab.click("Copy for your printer")
-  tab.copied() else panic("nothing was copied")
-}
-
 fn meant_to_be(strip: Str) -> Text {
   "The front cover is {strip} short of the open edge. It’s meant to be, so don’t fold it flush."
 }
@@ -91,18 +88,18 @@ test "a double parallel's creases are made separately, but only if it has a shor
   expect inside_widths(tab) == ["72.5", "82.5", "71", "71"]
   description = "Three parallel folds, so two panels sit inside the other two."
   expect summary(tab) == [description, meant_to_be("10 mm"), separately]
-  expect printers_note(tab).contains("1.5 mm\n{meant_to_be("10 mm")}\n{separately}\n\nOutside")
+  expect copy_printers_note(tab).contains("1.5 mm\n{meant_to_be("10 mm")}\n{separately}\n\nOutside")
   enter(tab, "Short cover", "")
   expect inside_widths(tab) == ["75", "75", "73.5", "73.5"]
   expect summary(tab)
     == ["Folded in half, and in half again, so two panels sit inside the other two."]
-  expect printers_note(tab).contains("Tuck allowance: at least 1.5 mm\n\nOutside")
+  expect copy_printers_note(tab).contains("Tuck allowance: at least 1.5 mm\n\nOutside")
 }
 
 test "a roll with a short cover says so, and nothing of separate creases" {
   tab = open_short_cover("Roll", "10")
   expect summary(tab)[1..] == [meant_to_be("10 mm")]
-  expect printers_note(tab).contains("{meant_to_be("10 mm")}\n\nOutside")
+  expect copy_printers_note(tab).contains("{meant_to_be("10 mm")}\n\nOutside")
 }
 
 // This goes by the panels that are drawn, and not by what was typed or which words the page has.
@@ -121,7 +118,7 @@ test "in every style, the summary and the note describe the fold that's drawn" {
     has_strip = style != :gate and strip > 0
     words = summary(tab).join(" ")
     expect not (has_strip and (words.contains("middle") or words.contains("in half")))
-    for text in [words, printers_note(tab)] {
+    for text in [words, copy_printers_note(tab)] {
       expect text.contains("short") == has_strip
       expect not has_strip or text.contains(meant_to_be(unit.show(strip)))
       expect text.contains("each crease separately") == (has_strip and style == :parallel)

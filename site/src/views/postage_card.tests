@@ -1,5 +1,5 @@
 import test_tabs { css, open_tab }
-import ./settings { enter, open_halved_menu }
+import ../page_helpers { enter, open_halved_menu }
 
 with test_tabs
 

@@ -1,13 +1,7 @@
-import test_tabs { BrowserTab, css, open_tab, wait }
+import test_tabs { css, open_tab }
+import ../page_helpers { click_slowly, enter, inside_widths, open_halved_menu, open_short_cover }
 
 with test_tabs
-
-pub fn enter(tab: BrowserTab, field: Str, text: Str) {
-  tab.type(field, text)
-  tab.press_in(field, "enter")
-}
-
-pub fn inside_widths(tab: BrowserTab) -> List<Text> { tab.texts(css(".inside .width")) }
 
 test "a US Letter sheet is measured in inches" {
   tab = open_tab("/")
@@ -115,24 +109,6 @@ test "a sheet with no room for rounding is divided without it" {
   expect inside_widths(tab) == ["41.67", "41.67", "31.47", "21.27", "11.06", "0.86"]
 }
 
-// An upright A3 sheet, halved and then rolled in three.
-pub fn open_halved_menu() -> BrowserTab {
-  tab = open_tab("/")
-  enter(tab, "Height", "420")
-  tab.click("Halve first")
-  tab
-}
-
-// An A3 sheet on its side, folded in a style and then halved.
-pub fn open_map(style: Str, panels: Int) -> BrowserTab {
-  tab = open_tab("/")
-  tab.type("Sheet size", "A3")
-  tab.click("Halve last")
-  tab.click(style)
-  tab.click("{panels} panels")
-  tab
-}
-
 test "a blank allowance counts six thicknesses only when the sheet is halved first" {
   tab = open_halved_menu()
   expect tab.attribute("Tuck allowance", "placeholder") == "2 (auto)"
@@ -141,13 +117,6 @@ test "a blank allowance counts six thicknesses only when the sheet is halved fir
   expect tab.attribute("Tuck allowance", "placeholder") == "7 (auto)"
   tab.click("Halve last")
   expect tab.attribute("Tuck allowance", "placeholder") == "4 (auto)"
-}
-
-pub fn open_short_cover(style: Str, figure: Str) -> BrowserTab {
-  tab = open_tab("/")
-  tab.click(style)
-  enter(tab, "Short cover", figure)
-  tab
 }
 
 test "a short cover moves the fold on both faces, until it's blank or 0" {
@@ -220,14 +189,6 @@ test "a roll that doesn't fit names the short cover only if it has one" {
   expect tab.texts(css(".results p")) == [
     "With an allowance of 10 mm, nothing is left of the last panel. Try fewer panels, a wider sheet or a smaller allowance.",
   ]
-}
-
-// A person's click takes long enough for the page to change between the press and the release.
-pub fn click_slowly(tab: BrowserTab, control: Str) {
-  tab.hover(control)
-  tab.pointer_down()
-  wait(80ms)
-  tab.pointer_up()
 }
 
 test "Turn takes an entry that clears a refusal, and then turns the sheet" {

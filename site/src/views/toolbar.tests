@@ -2,7 +2,9 @@ import json
 import test_tabs { BrowserTab, css, open_blank_tab, open_tab, role, wait }
 
 import ../rules/earlier { EarlierDesigns }
-import ./settings { enter, inside_widths, open_halved_menu, open_short_cover }
+import ../page_helpers {
+  enter, inside_widths, open_halved_menu, open_short_cover, send_link_to_friend,
+}
 
 with test_tabs
 
@@ -30,10 +32,7 @@ test "a link opens the same design elsewhere, and edits there outlast a reload" 
   tab = open_tab("/")
   tab.type("Sheet size", "US Letter")
   tab.type("Envelope size", "US 6 × 9, 9 × 6 in: fits")
-  tab.click("Copy link")
-  link = tab.copied() else panic("nothing was copied")
-  expect link.starts_with("http")
-  friend = open_tab("/?" + (link.cut('?').1 else ""), browser: "friend")
+  friend = send_link_to_friend(tab)
   expect inside_widths(friend) == ["3.6875", "3.6875", "3.625"]
   expect friend.texts(css(".verdict")) == ["US 6 × 9 fits"]
   friend.click("Half")
@@ -46,9 +45,7 @@ test "a cross fold comes back after a reload, from its link, and from Earlier de
   tab = open_halved_menu()
   tab.reload()
   expect tab.texts(css(".facts h2")) == [heading]
-  tab.click("Copy link")
-  link = tab.copied() else panic("nothing was copied")
-  friend = open_tab("/?" + (link.cut('?').1 else ""), browser: "friend")
+  friend = send_link_to_friend(tab)
   expect friend.texts(css(".facts h2")) == [heading]
   tab.click("Start over")
   expect tab.texts(css(".cross [aria-pressed=true]")) == ["None"]
@@ -94,9 +91,7 @@ test "a short cover comes back after a reload, from its link, and from Earlier d
   tab = open_short_cover("Half", "10")
   tab.reload()
   expect tab.value("Short cover") == "10" and inside_widths(tab) == ["143.5", "153.5"]
-  tab.click("Copy link")
-  link = tab.copied() else panic("nothing was copied")
-  friend = open_tab("/?" + (link.cut('?').1 else ""), browser: "friend")
+  friend = send_link_to_friend(tab)
   expect friend.value("Short cover") == "10" and inside_widths(friend) == ["143.5", "153.5"]
   tab.click("Start over")
   expect tab.value("Short cover") == ""
