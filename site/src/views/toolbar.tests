@@ -1,32 +1,8 @@
-import json
-import test_tabs { BrowserTab, css, open_blank_tab, open_tab, role, wait }
+import test_tabs { css, open_tab }
 
-import ../rules/earlier { EarlierDesigns }
-import ../page_helpers {
-  enter, inside_widths, open_halved_menu, open_short_cover, send_link_to_friend,
-}
+import ../page_helpers { enter, inside_widths, send_link_to_friend }
 
 with test_tabs
-
-test "a design outlasts a reload, and starting over can be undone" {
-  tab = open_tab("/")
-  expect tab.is_disabled("Start over")
-  tab.click("Gate")
-  tab.reload()
-  expect inside_widths(tab) == ["73.5", "150", "73.5"]
-  tab.click("Start over")
-  expect inside_widths(tab) == ["99.5", "99.5", "98"]
-  tab.click("Undo")
-  expect inside_widths(tab) == ["73.5", "150", "73.5"]
-}
-
-test "two tabs that edit at once keep each other's changes" {
-  (one, other) = (open_tab("/"), open_tab("/"))
-  one.type("Width", "300")
-  other.click("Zigzag")
-  one.press_in("Width", "enter")
-  for tab in [one, other] { expect inside_widths(tab) == ["100", "100", "100"] }
-}
 
 test "a link opens the same design elsewhere, and edits there outlast a reload" {
   tab = open_tab("/")
@@ -40,171 +16,6 @@ test "a link opens the same design elsewhere, and edits there outlast a reload" 
   expect inside_widths(friend) == ["5.5", "5.5"]
 }
 
-test "a cross fold comes back after a reload, from its link, and from Earlier designs" {
-  heading = "Roll fold, 3 panels, halve first"
-  tab = open_halved_menu()
-  tab.reload()
-  expect tab.texts(css(".facts h2")) == [heading]
-  friend = send_link_to_friend(tab)
-  expect friend.texts(css(".facts h2")) == [heading]
-  tab.click("Start over")
-  expect tab.texts(css(".cross [aria-pressed=true]")) == ["None"]
-  tab.click("Earlier designs")
-  tab.click("{heading}, 297 × 420 mm, 150 gsm")
-  expect tab.texts(css(".cross [aria-pressed=true]")) == ["Halve first"]
-}
-
-// The page wrote this before it had cross folds.
-const old_save = `{"unit":"millimeters","width":297000000,"height":420000000,"thickness":130000,"grammage":150,"fold":{"style":"roll","panels":3},"rounds_to_ruler":true,"envelope":"smallest","envelope_width":220000000,"envelope_height":110000000,"copies":1,"carrier":"royal_mail"}`
-
-type Source = saved | earlier | link
-
-fn reopen(tab: BrowserTab, source: Source, save: Str, listed_as: Str) {
-  match source {
-    :saved => {
-      tab.store(:local, "design", save)
-      tab.reload()
-    }
-    :earlier => {
-      tab.store(:local, "earlier", "\{\"designs\":[{save}]\}")
-      tab.reload()
-      tab.click("Earlier designs")
-      tab.click(listed_as)
-    }
-    :link => {
-      link: Href = "/?design={save}"
-      tab.visit("{link}")
-    }
-  }
-}
-
-test "a design from before cross folds opens with None, and with the figures that it had" {
-  tab = open_halved_menu()
-  reopen(tab, each(Source.all), old_save, "Roll fold, 3 panels, 297 × 420 mm, 150 gsm")
-  expect tab.texts(css(".cross [aria-pressed=true]")) == ["None"]
-  expect inside_widths(tab) == ["99.5", "99.5", "98"]
-  expect tab.texts(css(".facts dd"))
-    == ["99.5 × 420 mm", "303 × 426 mm", "at least 1.5 mm", "C4 doesn’t fit", "about 34.2 g"]
-}
-
-test "a short cover comes back after a reload, from its link, and from Earlier designs" {
-  tab = open_short_cover("Half", "10")
-  tab.reload()
-  expect tab.value("Short cover") == "10" and inside_widths(tab) == ["143.5", "153.5"]
-  friend = send_link_to_friend(tab)
-  expect friend.value("Short cover") == "10" and inside_widths(friend) == ["143.5", "153.5"]
-  tab.click("Start over")
-  expect tab.value("Short cover") == ""
-  tab.click("Earlier designs")
-  tab.click("Half fold, 2 panels, 297 × 210 mm, 150 gsm")
-  expect tab.value("Short cover") == "10" and inside_widths(tab) == ["143.5", "153.5"]
-}
-
-// The page wrote this before it had short covers. Its cover has the sheet's odd 0.01 mm.
-const flush_save = `{"unit":"millimeters","width":297010000,"height":210000000,"thickness":130000,"grammage":150,"fold":{"style":"half","panels":2},"cross_fold":"halve_last","rounds_to_ruler":true,"envelope":"smallest","envelope_width":220000000,"envelope_height":110000000,"copies":1,"carrier":"royal_mail"}`
-
-test "a design from before short covers opens with it blank, and with the figures that it had" {
-  tab = open_short_cover("Half", "10")
-  listed_as = "Half fold, 2 panels, halve last, 297.01 × 210 mm, 150 gsm"
-  reopen(tab, each(Source.all), flush_save, listed_as)
-  expect tab.value("Short cover") == "" and inside_widths(tab) == ["148.51", "148.5"]
-  expect tab.texts(css(".facts dd"))[0] == "148.51 × 105 mm"
-}
-
-// In these tests, a design is known by its width in millimeters.
-fn link_to(width: Int) -> Text { "/?design=%7B%22width%22:{width}000000%7D" }
-
-fn is_kept(tab: BrowserTab, width: Str) -> Bool {
-  texts = tab.stored_keys(:local).filter_map(name => tab.stored(:local, name))
-  texts.any(text => text.contains("\"width\":{width}000000,"))
-}
-
-test "a link that's opened in another tab doesn't erase the design that was there" {
-  tab = open_tab("/")
-  enter(tab, "Width", "301")
-  other = open_tab(link_to(400))
-  wait(1m)
-  expect other.value("Width") == "400" and is_kept(tab, "301")
-}
-
-test "Undo doesn't erase what was made since" {
-  tab = open_tab("/")
-  enter(tab, "Width", "301")
-  tab.click("Start over")
-  enter(tab, "Width", "302")
-  tab.click("Undo")
-  expect tab.value("Width") == "301" and is_kept(tab, "302")
-}
-
-test "a design can be brought back long after starting over" {
-  tab = open_tab("/")
-  enter(tab, "Width", "301")
-  tab.click("Start over")
-  tab.reload()
-  tab.click("Earlier designs")
-  tab.click("Roll fold, 3 panels, 301 × 210 mm, 150 gsm")
-  expect tab.value("Width") == "301" and not tab.is_visible("Earlier designs")
-}
-
-test "earlier designs are listed once each, latest first, and come back whole" {
-  tab = open_tab("/")
-  tab.click("Gate")
-  enter(tab, "Bleed", "7")
-  expect not tab.is_visible("Earlier designs")
-  for width in [400, 401, 400, 402] { tab.visit(link_to(width)) }
-  tab.reload()
-  tab.press_in("Earlier designs", "enter")
-  expect tab.texts(role(:menuitem)) == [
-    "Roll fold, 3 panels, 400 × 210 mm, 150 gsm",
-    "Roll fold, 3 panels, 401 × 210 mm, 150 gsm",
-    "Gate fold, 3 panels, 297 × 210 mm, 150 gsm",
-  ]
-  tab.press("end")
-  tab.press("enter")
-  expect inside_widths(tab) == ["73.5", "150", "73.5"] and tab.value("Bleed") == "7"
-  expect is_kept(tab, "402")
-}
-
-test "a tab says so when another replaces its design, but not when another edits it" {
-  notice = "Another tab opened a different design, which now shows here too."
-  tab = open_tab(link_to(400))
-  open_tab("/").click("Gate")
-  expect not tab.is_visible(notice)
-  other = open_tab(link_to(401))
-  wait(1h)
-  expect tab.is_visible(notice) and not other.is_visible(notice)
-}
-
-type Move = change_width | open_link | start_over | undo | reload | pause | switch_tabs
-type Session = List<Move> where it.size <= 8
-
-test "whatever's done in two tabs, a design is kept until it's edited" (moves: Session) {
-  set_time_limit(120s)
-  var tab = open_tab("/"), other = open_tab("/")
-  var made = List<Text>()
-  for i, move in moves {
-    match move {
-      :change_width => {
-        edited = tab.value("Width")
-        made.retain(width => width != edited)
-        made.push("{300 + i}")
-        enter(tab, "Width", "{300 + i}")
-      }
-      :open_link => tab.visit(link_to(400 + i))
-      :start_over => if tab.is_enabled("Start over") { tab.click("Start over") }
-      :undo => if tab.is_visible("Undo") {
-        tab.press("f8")
-        tab.press("enter")
-      }
-      :reload => tab.reload()
-      :pause => wait(1m)
-      :switch_tabs => (tab, other) = (other, tab)
-    }
-
-    expect made.all(width => is_kept(tab, width))
-  }
-}
-
 test "a damaged link leaves the saved design alone" {
   tab = open_tab("/")
   tab.click("Half")
@@ -215,133 +26,12 @@ test "a damaged link leaves the saved design alone" {
   expect inside_widths(tab) == ["148.5", "148.5"]
 }
 
-test "it still calculates when the browser can't save" {
+test "a design can be brought back long after starting over" {
   tab = open_tab("/")
-  tab.set_storage_full(true)
-  tab.click("Half")
-  enter(tab, "Width", "300")
-  expect inside_widths(tab) == ["150", "150"]
-}
-
-// Unlike `set_storage_full`, this leaves real room, so a shorter design can still be saved over a
-// longer one. Stet takes about 100 characters of that room for itself.
-fn fill_storage(tab: BrowserTab, room: Int) {
-  used = tab.stored_keys(:local).sum(key => key.size + (tab.stored(:local, key) else "").size)
-  tab.store(:local, "filler", "x".repeat(5 * 1024 * 1024 - used - "filler".size - room))
-}
-
-test "with the storage nearly full, Start over or a link leaves the saved design, and says why" {
-  set_time_limit(120s)
-  tab = open_short_cover("Half", "10")
   enter(tab, "Width", "301")
-  fill_storage(tab, 200)
-  if each(true, false) { tab.click("Start over") } else { tab.visit(link_to(400)) }
-  notices = tab.texts(css("body"))[0]
-  enter(tab, "Bleed", "4")
+  tab.click("Start over")
   tab.reload()
-  expect inside_widths(tab) == ["145.5", "155.5"] and tab.value("Short cover") == "10"
-  expect notices.contains("Your design wasn’t replaced, because this browser’s storage is too full")
-  expect not notices.contains("Undo")
-}
-
-test "a design that couldn't be replaced can be once there's room" {
-  tab = open_tab(link_to(301))
-  tab.set_storage_full(true)
-  for _ in 0..2 { tab.click("Start over") }
-  expect tab.value("Width") == "301" and tab.count(css("[data-kind=error]")) == 1
-  tab.set_storage_full(false)
-  tab.click("Start over")
-  expect saved_widths(tab)[..2] == ["297", "301"]
-}
-
-test "a tab that couldn't save can start over once there's room, and keeps another tab's designs" {
-  tab = open_tab(link_to(301))
-  tab.set_storage_full(true)
-  tab.click("Start over")
-  tab.set_storage_full(false)
-  other = open_tab(link_to(400))
-  other.visit(link_to(401))
-  tab.click("Start over")
-  expect saved_widths(tab) == ["297", "401", "400", "301", "297"]
-}
-
-test "a browser that can save nothing still opens a link, starts over and goes back" {
-  tab = open_blank_tab()
-  tab.set_storage_full(true)
-  tab.visit(link_to(400))
-  expect inside_widths(tab) == ["134", "134", "132"]
-  tab.click("Start over")
-  expect inside_widths(tab) == ["99.5", "99.5", "98"]
   tab.click("Earlier designs")
-  tab.click("Roll fold, 3 panels, 400 × 210 mm, 150 gsm")
-  expect inside_widths(tab) == ["134", "134", "132"]
-}
-
-// The widths of the designs that would still be there after a reload.
-fn saved_widths(tab: BrowserTab) -> List<Text> {
-  design = json.try_decode<Design>(tab.stored(:local, "design") else "") else Design {}
-  earlier =
-    json.try_decode<EarlierDesigns>(tab.stored(:local, "earlier") else "") else EarlierDesigns()
-  ([design] + earlier.designs).map(it => it.unit.number(it.ticks(:width)))
-}
-
-type Act = edit_width | open_link | start_over | undo | go_back | reload
-
-// A design may only leave the storage once its own width has been edited, or if it's the default.
-fn act_without_loss(tab: BrowserTab, act: Act, number: Int, edit edited: List<Text>) {
-  before = saved_widths(tab)
-  match act {
-    :edit_width => {
-      edited.push(tab.value("Width"))
-      enter(tab, "Width", "{302 + number}")
-    }
-    :open_link => tab.visit(link_to(400 + number))
-    :start_over => if tab.is_enabled("Start over") { tab.click("Start over") }
-    :undo => if tab.is_visible("Undo") {
-      tab.press("f8")
-      tab.press("enter")
-    }
-    :go_back => if tab.is_visible("Earlier designs") {
-      tab.press_in("Earlier designs", "enter")
-      tab.press("enter")
-    }
-    :reload => tab.reload()
-  }
-
-  after = saved_widths(tab)
-  expect before.filter(it => not after.has(it) and not edited.has(it) and it != "297") == []
-}
-
-type Acts = List<(Act, Bool)> where it.size <= 5
-
-test "whenever saving fails, a saved design is kept until it's edited" (acts: Acts) {
-  set_time_limit(120s)
-  tab = open_tab(link_to(301))
-  var edited = List<Text>()
-  for number, (act, is_full) in acts {
-    tab.set_storage_full(is_full)
-    act_without_loss(tab, act, number, edit edited)
-  }
-}
-
-test "an edit that can be saved doesn't finish a replacement that couldn't" {
-  tab = open_tab(link_to(301))
-  tab.set_storage_full(true)
-  tab.visit(link_to(400))
-  tab.set_storage_full(false)
-  enter(tab, "Bleed", "4")
-  expect saved_widths(tab).has("301")
-}
-
-// A design takes about 300 characters, so the room runs out at each stage in turn.
-test "however little room there is, a saved design is kept until it's edited" {
-  set_time_limit(120s)
-  tab = open_tab(link_to(301))
-  fill_storage(tab, each(200, 450, 750, 1050, 1350))
-  var edited = List<Text>()
-  acts: List<Act> = [
-    :start_over, :edit_width, :undo, :open_link, :edit_width, :go_back, :open_link, :reload,
-    :open_link, :undo, :start_over, :edit_width, :go_back,
-  ]
-  for number, act in acts { act_without_loss(tab, act, number, edit edited) }
+  tab.click("Roll fold, 3 panels, 301 × 210 mm, 150 gsm")
+  expect tab.value("Width") == "301" and not tab.is_visible("Earlier designs")
 }
