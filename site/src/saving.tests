@@ -104,9 +104,13 @@ test "a design from before short covers opens with it blank, and with the figure
 // In these tests, a design is known by its width in millimeters.
 fn link_to(width: Int) -> Text { "/?design=%7B%22width%22:{width}000000%7D" }
 
-fn is_kept(tab: BrowserTab, width: Str) -> Bool {
-  texts = tab.stored_keys(:local).filter_map(name => tab.stored(:local, name))
-  texts.any(text => text.contains("\"width\":{width}000000,"))
+// The widths of the designs that would still be there after a reload, with the current one first.
+// This reads the storage for itself, so that it can't share a mistake with state.stet.
+fn saved_widths(tab: BrowserTab) -> List<Text> {
+  design = json.try_decode<Design>(tab.stored(:local, "design") else "") else Design {}
+  earlier =
+    json.try_decode<EarlierDesigns>(tab.stored(:local, "earlier") else "") else EarlierDesigns()
+  ([design] + earlier.designs).map(it => it.unit.number(it.ticks(:width)))
 }
 
 test "a link that's opened in another tab doesn't erase the design that was there" {
@@ -114,7 +118,7 @@ test "a link that's opened in another tab doesn't erase the design that was ther
   enter(tab, "Width", "301")
   other = open_tab(link_to(400))
   wait(1m)
-  expect other.value("Width") == "400" and is_kept(tab, "301")
+  expect other.value("Width") == "400" and saved_widths(tab).has("301")
 }
 
 test "Undo doesn't erase what was made since" {
@@ -123,7 +127,7 @@ test "Undo doesn't erase what was made since" {
   tab.click("Start over")
   enter(tab, "Width", "302")
   tab.click("Undo")
-  expect tab.value("Width") == "301" and is_kept(tab, "302")
+  expect tab.value("Width") == "301" and saved_widths(tab).has("302")
 }
 
 test "earlier designs are listed once each, latest first, and come back whole" {
@@ -142,7 +146,7 @@ test "earlier designs are listed once each, latest first, and come back whole" {
   tab.press("end")
   tab.press("enter")
   expect inside_widths(tab) == ["73.5", "150", "73.5"] and tab.value("Bleed") == "7"
-  expect is_kept(tab, "402")
+  expect saved_widths(tab).has("402")
 }
 
 test "a tab says so when another replaces its design, but not when another edits it" {
@@ -153,36 +157,6 @@ test "a tab says so when another replaces its design, but not when another edits
   other = open_tab(link_to(401))
   wait(1h)
   expect tab.is_visible(notice) and not other.is_visible(notice)
-}
-
-type Move = change_width | open_link | start_over | undo | reload | pause | switch_tabs
-type Session = List<Move> where it.size <= 8
-
-test "whatever's done in two tabs, a design is kept until it's edited" (moves: Session) {
-  set_time_limit(120s)
-  var tab = open_tab("/"), other = open_tab("/")
-  var made = List<Text>()
-  for i, move in moves {
-    match move {
-      :change_width => {
-        edited = tab.value("Width")
-        made.retain(width => width != edited)
-        made.push("{300 + i}")
-        enter(tab, "Width", "{300 + i}")
-      }
-      :open_link => tab.visit(link_to(400 + i))
-      :start_over => if tab.is_enabled("Start over") { tab.click("Start over") }
-      :undo => if tab.is_visible("Undo") {
-        tab.press("f8")
-        tab.press("enter")
-      }
-      :reload => tab.reload()
-      :pause => wait(1m)
-      :switch_tabs => (tab, other) = (other, tab)
-    }
-
-    expect made.all(width => is_kept(tab, width))
-  }
 }
 
 test "it still calculates when the browser can't save" {
@@ -247,23 +221,25 @@ test "a browser that can save nothing still opens a link, starts over and goes b
   expect inside_widths(tab) == ["134", "134", "132"]
 }
 
-// The widths of the designs that would still be there after a reload.
-fn saved_widths(tab: BrowserTab) -> List<Text> {
-  design = json.try_decode<Design>(tab.stored(:local, "design") else "") else Design {}
-  earlier =
-    json.try_decode<EarlierDesigns>(tab.stored(:local, "earlier") else "") else EarlierDesigns()
-  ([design] + earlier.designs).map(it => it.unit.number(it.ticks(:width)))
+test "an edit that can be saved doesn't finish a replacement that couldn't" {
+  tab = open_tab(link_to(301))
+  tab.set_storage_full(true)
+  tab.visit(link_to(400))
+  tab.set_storage_full(false)
+  enter(tab, "Bleed", "4")
+  expect saved_widths(tab).has("301")
 }
 
-type Act = edit_width | open_link | start_over | undo | go_back | reload
+type Step = edit_width | open_link | start_over | undo | go_back | reload | pause
 
 // A design may only leave the storage once its own width has been edited, or if it's the default.
-fn act_without_loss(tab: BrowserTab, act: Act, number: Int, edit edited: List<Text>) {
+// `number` counts the steps, and gives each new design a width of its own.
+fn step_without_loss(tab: BrowserTab, step: Step, number: Int, edit edited: List<Text>) {
   before = saved_widths(tab)
-  match act {
+  match step {
     :edit_width => {
       edited.push(tab.value("Width"))
-      enter(tab, "Width", "{302 + number}")
+      enter(tab, "Width", typed_width(number))
     }
     :open_link => tab.visit(link_to(400 + number))
     :start_over => if tab.is_enabled("Start over") { tab.click("Start over") }
@@ -276,31 +252,38 @@ fn act_without_loss(tab: BrowserTab, act: Act, number: Int, edit edited: List<Te
       tab.press("enter")
     }
     :reload => tab.reload()
+    :pause => wait(1m)
   }
 
   after = saved_widths(tab)
   expect before.filter(it => not after.has(it) and not edited.has(it) and it != "297") == []
 }
 
-type Acts = List<(Act, Bool)> where it.size <= 5
+fn typed_width(number: Int) -> Text { "{302 + number}" }
 
-test "whenever saving fails, a saved design is kept until it's edited" (acts: Acts) {
+type StepsInTwoTabs = List<(Step, Bool)> where it.size <= 8
+
+test "whatever's done in two tabs, a design is kept until it's edited" (steps: StepsInTwoTabs) {
   set_time_limit(120s)
-  tab = open_tab(link_to(301))
+  (first, second) = (open_tab("/"), open_tab("/"))
   var edited = List<Text>()
-  for number, (act, is_full) in acts {
-    tab.set_storage_full(is_full)
-    act_without_loss(tab, act, number, edit edited)
+  for number, (step, is_in_second) in steps {
+    tab = if is_in_second { second } else { first }
+    step_without_loss(tab, step, number, edit edited)
+    expect step != :edit_width or saved_widths(tab)[0] == typed_width(number)
   }
 }
 
-test "an edit that can be saved doesn't finish a replacement that couldn't" {
+type StepsThatMayFail = List<(Step, Bool)> where it.size <= 5
+
+test "whenever saving fails, a saved design is kept until it's edited" (steps: StepsThatMayFail) {
+  set_time_limit(120s)
   tab = open_tab(link_to(301))
-  tab.set_storage_full(true)
-  tab.visit(link_to(400))
-  tab.set_storage_full(false)
-  enter(tab, "Bleed", "4")
-  expect saved_widths(tab).has("301")
+  var edited = List<Text>()
+  for number, (step, is_full) in steps {
+    tab.set_storage_full(is_full)
+    step_without_loss(tab, step, number, edit edited)
+  }
 }
 
 // A design takes about 300 characters, so the room runs out at each stage in turn.
@@ -309,9 +292,9 @@ test "however little room there is, a saved design is kept until it's edited" {
   tab = open_tab(link_to(301))
   fill_storage(tab, each(200, 450, 750, 1050, 1350))
   var edited = List<Text>()
-  acts: List<Act> = [
+  steps: List<Step> = [
     :start_over, :edit_width, :undo, :open_link, :edit_width, :go_back, :open_link, :reload,
     :open_link, :undo, :start_over, :edit_width, :go_back,
   ]
-  for number, act in acts { act_without_loss(tab, act, number, edit edited) }
+  for number, step in steps { step_without_loss(tab, step, number, edit edited) }
 }
