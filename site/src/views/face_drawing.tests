@@ -3,6 +3,39 @@ import ../page_helpers { enter, open_halved_menu, open_map, open_short_cover }
 
 with test_tabs
 
+// An element's coordinates in its drawing, to the nearest whole number.
+fn coordinates(tab: BrowserTab, selector: Str, names: [Str]) -> Text {
+  numbers =
+    names.map(name => tab.attribute(css(selector), name)?.to_float() else panic("no number"))
+  numbers.map(number => number.to_fixed(0)).join(" ")
+}
+
+// A sheet that's 270 mm wide is drawn at two units to the millimeter. Its panels are 91, 91 and 88.
+test "the folds, safe areas and bleed are drawn where their figures say" {
+  tab = open_tab("/")
+  enter(tab, "Width", "270")
+  enter(tab, "Tuck allowance", "3")
+  expect coordinates(tab, ".outside line:first-of-type.crease", ["x1", "x2"]) == "176 176"
+  expect coordinates(tab, ".inside line:last-of-type.crease", ["x1", "x2"]) == "364 364"
+  sides = ["x", "y", "width", "height"]
+  expect coordinates(tab, ".outside .panel-2 .safe", sides) == "10 10 156 400"
+  expect coordinates(tab, ".inside .panel-2 .safe", sides) == "374 10 156 400"
+  expect coordinates(tab, ".inside .panel-1 .paper", sides) == "182 0 182 420"
+  expect coordinates(tab, ".inside .bleed", sides) == "-6 -6 552 432"
+}
+
+test "each row's panels and safe areas are drawn on their own side of the cross crease" {
+  tab = open_tab("/")
+  enter(tab, "Width", "270")
+  enter(tab, "Tuck allowance", "3")
+  tab.click("Halve first")
+  sides = ["x", "y", "width", "height"]
+  expect coordinates(tab, ".inside .panel:nth-of-type(3) .safe", sides) == "374 10 156 190"
+  expect coordinates(tab, ".inside .panel:nth-of-type(6) .safe", sides) == "374 220 156 190"
+  expect coordinates(tab, ".outside .panel:nth-of-type(4) .paper", sides) == "0 210 176 210"
+  expect coordinates(tab, ".inside .bleed", sides) == "-6 -6 552 432"
+}
+
 fn shows_whole(tab: BrowserTab, face: Face) -> Bool {
   frame = tab.bounding_box(css(".{face.name} .zoomable-frame"))
   drawing = tab.bounding_box(css(".{face.name} svg[role=img]"))
@@ -46,7 +79,7 @@ test "however a face is zoomed and moved, the printout stays the same" {
 }
 
 // The stretches of one kind, each by where its middle is on the trimmed sheet, in millimeters.
-fn drawn_at(tab: BrowserTab, face: Face, kind: Str) -> List<Text> {
+fn crease_middles(tab: BrowserTab, face: Face, kind: Str) -> List<Text> {
   sheet = tab.bounding_box(css(".{face.name} rect.bleed"))
   width = tab.value("Width").to_float() else panic("it's a number")
   height = tab.value("Height").to_float() else panic("it's a number")
@@ -65,19 +98,19 @@ fn trimmed_middle(start: F64, length: F64, side: F64) -> Text {
 
 test "halved first, the cross crease bends one way, and the others change where they cross it" {
   tab = open_halved_menu()
-  expect drawn_at(tab, :inside, "mountain") == ["100 105", "200 105"]
-  expect drawn_at(tab, :inside, "valley")
+  expect crease_middles(tab, :inside, "mountain") == ["100 105", "200 105"]
+  expect crease_middles(tab, :inside, "valley")
     == ["100 315", "200 315", "50 210", "150 210", "248.50 210"]
-  expect drawn_at(tab, :outside, "valley") == ["97 105", "197 105"]
-  expect drawn_at(tab, :outside, "mountain")
+  expect crease_middles(tab, :outside, "valley") == ["97 105", "197 105"]
+  expect crease_middles(tab, :outside, "mountain")
     == ["97 315", "197 315", "48.50 210", "147 210", "247 210"]
 }
 
 test "halved last, it's the cross crease that changes" {
   tab = open_map("Zigzag", 4)
-  expect drawn_at(tab, :inside, "valley")
+  expect crease_middles(tab, :inside, "valley")
     == ["105 74.25", "315 74.25", "105 222.75", "315 222.75", "52.50 148.50", "262.50 148.50"]
-  expect drawn_at(tab, :inside, "mountain")
+  expect crease_middles(tab, :inside, "mountain")
     == ["210 74.25", "210 222.75", "157.50 148.50", "367.50 148.50"]
 }
 
