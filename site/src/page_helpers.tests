@@ -26,6 +26,9 @@ pub fn open_short_cover(style: Str, figure: Str) -> BrowserTab {
   tab
 }
 
+// A link to the usual design on a sheet of this many millimeters.
+pub fn link_to(width: Int) -> Text { "/?design=%7B%22width%22:{width}000000%7D" }
+
 // Copies a tab's link, and opens it in a browser that has nothing saved.
 pub fn send_link_to_friend(tab: BrowserTab) -> BrowserTab {
   tab.click("Copy link")

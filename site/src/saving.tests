@@ -3,7 +3,7 @@ import json
 import test_tabs { BrowserTab, css, open_blank_tab, open_tab, role, wait }
 
 import ./page_helpers {
-  enter, inside_widths, open_halved_menu, open_short_cover, send_link_to_friend,
+  enter, inside_widths, link_to, open_halved_menu, open_short_cover, send_link_to_friend,
 }
 import ./rules/design { Design }
 import ./rules/earlier { EarlierDesigns }
@@ -101,11 +101,9 @@ test "a design from before short covers opens with it blank, and with the figure
   expect tab.texts(css(".facts dd"))[0] == "148.51 × 105 mm"
 }
 
-// In these tests, a design is known by its width in millimeters.
-fn link_to(width: Int) -> Text { "/?design=%7B%22width%22:{width}000000%7D" }
-
-// The widths of the designs that would still be there after a reload, with the current one first.
-// This reads the storage for itself, so that it can't share a mistake with state.stet.
+// In these tests, a design is known by its width. These are the ones that would still be there
+// after a reload, with the current one first. The storage is read here, so as to share no mistake
+// with state.stet.
 fn saved_widths(tab: BrowserTab) -> List<Text> {
   design = json.try_decode<Design>(tab.stored(:local, "design") else "") else Design {}
   earlier =

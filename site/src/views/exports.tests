@@ -245,3 +245,15 @@ test "a template is downloaded once after an entry whose warning moves the butto
   expect tab.downloads().map(it => it.name) == ["roll-3-panels-outside.svg"]
   expect tab.is_visible("Paper this heavy can crack at a fold, so ask for it to be scored first.")
 }
+
+test "with no bleed, the artwork and the template end at the trimmed edge" {
+  tab = open_tab("/")
+  enter(tab, "Bleed", "0")
+  expect tab.texts(css(".facts dd"))[1] == "297 × 210 mm"
+  expect copy_printers_note(tab).contains("\nWith 0 mm bleed: 297 × 210 mm\n")
+  tab.click("Outside template (SVG)")
+  template = tab.downloads()[0].text()
+  expect template.contains(`width="297mm" height="210mm" viewBox="0 0 29700 21000"`)
+  expect template.contains("<line x1='9800' x2='9800' y1='0' y2='21000'")
+  expect template.contains("<line x1='19750' x2='19750' y1='0' y2='21000'")
+}

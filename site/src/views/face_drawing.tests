@@ -194,3 +194,14 @@ test "a very narrow cover's name and figures can still be read" {
     for i, one in boxes { expect not boxes[..i].any(other => one.overlaps(other)) }
   }
 }
+
+test "a very tall sheet's captions say that it isn't to scale, and no envelope takes it" {
+  tab = open_tab("/")
+  captions: List<Text> = ["Outside the front of the sheet", "Inside the back of the sheet"]
+  expect tab.texts(css(".face figcaption")) == captions
+  enter(tab, "Height", "1000")
+  expect tab.texts(css(".face figcaption"))
+    == captions.map(caption => "{caption}, with its height not to scale")
+  expect tab.texts(css(".verdict")) == ["C4 doesn’t fit"]
+  expect tab.texts(css(".gaps .danger")) == ["Along the folds: it needs 679.39 mm more room."]
+}

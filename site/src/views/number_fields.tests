@@ -1,6 +1,6 @@
 import test_tabs { BrowserTab, css, open_tab, wait }
 
-import ../page_helpers { click_slowly, enter }
+import ../page_helpers { click_slowly, enter, inside_widths }
 
 with test_tabs
 
@@ -96,4 +96,24 @@ test "an entry that leaves no figures isn't followed by a copy or a download of 
   click_with(tab, each(Pointer.all), each("Copy for your printer", "Inside template (SVG)"))
   expect tab.is_visible("These panels don’t fit")
   expect tab.copied() is none and tab.downloads().is_empty()
+}
+
+test "a click after an entry that's refused does its job with the figure that's in use" {
+  set_time_limit(120s)
+  tab = open_tall_page()
+  tab.type("Width", "3000")
+  click_slowly(tab, "Copy for your printer")
+  expect tab.texts(css(".field small")) == ["Can’t use “3000”. Enter 50.8 to 1524 mm."]
+  expect tab.copied()?.contains("Trimmed sheet: 297 × 210 mm") == true
+}
+
+test "a press that's released off its button takes the entry, and does nothing else" {
+  set_time_limit(120s)
+  tab = open_tall_page()
+  tab.type("Width", "300")
+  tab.hover("Copy for your printer")
+  tab.pointer_down()
+  tab.hover(css("h1"))
+  tab.pointer_up()
+  expect tab.copied() is none and inside_widths(tab) == ["100.5", "100.5", "99"]
 }

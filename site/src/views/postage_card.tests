@@ -51,3 +51,16 @@ test "both rows' layers count toward the band" {
   expect tab.texts(css(".weights dd")) == ["59.9 g", "5.1 g", "65.0 g"]
   expect tab.texts(css(".band strong")) == ["Large Letter, up to 100 g"]
 }
+
+test "the smallest envelope can be too small for the carrier, where a larger one isn't" {
+  tab = open_tab("/")
+  tab.type("Sheet size", "A5")
+  for choice in ["Half", "Halve last", "USPS"] { tab.click(choice) }
+  expect tab.texts(css(".facts dd"))[0] == "105 × 74 mm"
+  expect tab.texts(css(".verdict")) == ["C7 fits"]
+  expect tab.texts(css(".band p"))
+    == ["It’s outside the sizes and weights that USPS takes as a letter."]
+  tab.type("Envelope size", "C6, 162 × 114 mm: fits")
+  expect tab.texts(css(".band p")) == ["USPS: Letter, up to 1 oz"]
+  expect tab.texts(css(".facts dd"))[4] == "about 8.6 g"
+}

@@ -203,3 +203,45 @@ test "Turn takes an entry that clears a refusal, and then turns the sheet" {
   expect (tab.value("Width"), tab.value("Height")) == ("210", "297")
   expect tab.value("Short cover") == "10" and tab.count(css(".field small")) == 0
 }
+
+test "a wrapped zigzag starts with five panels, and its covers go round the other three" {
+  tab = open_tab("/")
+  tab.click("Wrapped zigzag")
+  expect tab.texts(css(".facts h2")) == ["Wrapped zigzag fold, 5 panels"]
+  expect inside_widths(tab) == ["60.5", "60.5", "59", "58.5", "58.5"]
+  expect tab.texts(css(".inside .position")) == ["0", "60.5", "121", "180", "238.5", "297"]
+  expect tab.texts(css(".outside .position")) == ["0", "58.5", "117", "176", "236.5", "297"]
+  expect tab.texts(css(".end-view figcaption"))
+    == ["End view with layers A, E, D, C, B spread apart"]
+  expect tab.texts(css(".verdict")) == ["DL fits"]
+  expect tab.texts(css(".gaps p"))
+    == ["Across the panels: 48.85 mm to spare.", "Along the folds: 9.35 mm to spare."]
+}
+
+test "a turned A3 that's halved first can have a short cover, and still go in a DL" {
+  tab = open_tab("/")
+  tab.type("Sheet size", "A3")
+  tab.click("Turn")
+  tab.click("Halve first")
+  enter(tab, "Short cover", "5")
+  expect inside_widths(tab) == ["98", "103", "96"]
+  expect tab.texts(css(".inside .position")) == ["0", "98", "201", "297"]
+  expect tab.texts(css(".outside .position")) == ["0", "96", "199", "297"]
+  expect tab.texts(css(".facts dd"))[0] == "103 × 210 mm"
+  expect tab.texts(css(".verdict")) == ["DL fits"]
+  expect tab.texts(css(".gaps p"))
+    == ["Across the panels: 6.22 mm to spare.", "Along the panels: 9.22 mm to spare."]
+}
+
+test "in inches, a refusal gives its range in inches" {
+  (field, typed, range) = each(
+    ("Width", "1", "2 to 60 in"),
+    ("Thickness", "1", "0.001 to 0.05 in"),
+    ("Weight", "80.5", "a whole number from 30 to 600"),
+  )
+  tab = open_tab("/")
+  tab.type("Sheet size", "US Letter")
+  enter(tab, field, typed)
+  expect tab.texts(css(".field small")) == ["Can’t use “{typed}”. Enter {range}."]
+  expect inside_widths(tab) == ["3.6875", "3.6875", "3.625"]
+}

@@ -1,6 +1,6 @@
-import test_tabs { css, open_tab }
+import test_tabs { css, open_tab, role }
 
-import ../page_helpers { enter, inside_widths, send_link_to_friend }
+import ../page_helpers { enter, inside_widths, link_to, send_link_to_friend }
 
 with test_tabs
 
@@ -34,4 +34,21 @@ test "a design can be brought back long after starting over" {
   tab.click("Earlier designs")
   tab.click("Roll fold, 3 panels, 301 × 210 mm, 150 gsm")
   expect tab.value("Width") == "301" and not tab.is_visible("Earlier designs")
+}
+
+test "a link can be undone, and its design is then an earlier one" {
+  tab = open_tab("/")
+  enter(tab, "Width", "301")
+  tab.visit(link_to(400))
+  expect tab.is_visible("Opened the design in this link.")
+  expect inside_widths(tab) == ["134", "134", "132"]
+  tab.click("Undo")
+  expect inside_widths(tab) == ["101", "101", "99"]
+  tab.click("Earlier designs")
+  linked = "Roll fold, 3 panels, 400 × 210 mm, 150 gsm"
+  expect tab.texts(role(:menuitem)) == [linked]
+  tab.click(linked)
+  expect tab.is_visible("Went back to an earlier design.")
+  tab.click("Copy link")
+  expect tab.is_visible("Link copied.")
 }
