@@ -228,6 +228,25 @@ test "an edit that can be saved doesn't finish a replacement that couldn't" {
   expect saved_widths(tab).has("301")
 }
 
+test "full storage doesn't stop a link when all that's saved is the starting design" {
+  tab = open_tab(link_to(301))
+  tab.click("Start over")
+  tab.set_storage_full(true)
+  tab.visit(link_to(400))
+  expect inside_widths(tab) == ["134", "134", "132"]
+}
+
+test "a refusal shows even while a warning about another tab is waiting" {
+  tab = open_tab(link_to(301))
+  _ = open_tab(link_to(400))
+  tab.set_storage_full(true)
+  tab.click("Start over")
+  expect tab.is_visible("Another tab opened a different design, which now shows here too.")
+  expect tab.is_visible(
+    "Your design wasn’t replaced, because this browser’s storage is too full to keep a copy."
+  )
+}
+
 type Step = edit_width | open_link | start_over | undo | go_back | reload | pause
 
 // A design may only leave the storage once its own width has been edited, or if it's the default.

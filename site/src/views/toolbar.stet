@@ -43,13 +43,13 @@ pub view Toolbar() {
     <button class="ghost" on.click={Window.print()}><Icon name={icons.printer}/>"Print"</button>
     <button
       class="ghost"
-      disabled={state.current == Design {}}
-      on.click={state.replace_design(Design {}, "Started over.")}
+      disabled={state.current == state.starting_design}
+      on.click={state.replace_design(state.starting_design, "Started over.")}
     >
       <Icon name={icons.rotate_ccw}/>
       "Start over"
     </button>
-    if not state.earlier.is_empty() { <EarlierMenu/> }
+    if not state.earlier_to_offer.is_empty() { <EarlierMenu/> }
   </div>
 }
 
@@ -61,7 +61,7 @@ fn summary(design: Design) -> Text {
 view EarlierMenu() {
   <menus.Menu class="ghost">
     view label() { <Icon name={icons.history}/>"Earlier designs" }
-    for i, design in state.earlier key i {
+    for i, design in state.earlier_to_offer key i {
       <menus.MenuItem on.click={state.replace_design(design, "Went back to an earlier design.")}>
         {summary(design)}
       </menus.MenuItem>
