@@ -2,6 +2,7 @@ import widgets/toasts
 
 import ./rules/mailing { pack }
 import ./state
+import ./views/clicks
 import ./views/envelope_card { EnvelopeCard }
 import ./views/exports { Exports }
 import ./views/face_drawing { Faces }
@@ -10,6 +11,8 @@ import ./views/overview { Overview }
 import ./views/postage_card { PostageCard }
 import ./views/settings { Settings }
 import ./views/toolbar { Toolbar }
+
+task keep_clicks_from_being_lost { clicks.take_entries_at_release() }
 
 view Page() {
   <header class="masthead">

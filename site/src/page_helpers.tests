@@ -1,5 +1,5 @@
 // The steps and readings that the page's tests share.
-import test_tabs { BrowserTab, css, open_tab, wait }
+import test_tabs { BrowserTab, css, open_tab }
 
 // An upright A3 sheet, halved and then rolled in three.
 pub fn open_halved_menu() -> BrowserTab {
@@ -40,14 +40,6 @@ pub fn send_link_to_friend(tab: BrowserTab) -> BrowserTab {
 pub fn enter(tab: BrowserTab, field: Str, text: Str) {
   tab.type(field, text)
   tab.press_in(field, "enter")
-}
-
-// A person's click takes long enough for the page to change between the press and the release.
-pub fn click_slowly(tab: BrowserTab, control: Str) {
-  tab.hover(control)
-  tab.pointer_down()
-  wait(80ms)
-  tab.pointer_up()
 }
 
 pub fn copy_printers_note(tab: BrowserTab) -> Text {

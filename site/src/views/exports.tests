@@ -1,7 +1,5 @@
-import test_tabs { css, open_tab, wait }
-import ../page_helpers {
-  click_slowly, copy_printers_note, enter, open_halved_menu, open_map, open_short_cover,
-}
+import test_tabs { css, open_tab }
+import ../page_helpers { copy_printers_note, enter, open_halved_menu, open_map, open_short_cover }
 
 with test_tabs
 
@@ -214,36 +212,6 @@ test "the templates have a short cover's fold, safe area and width" {
   expect outside.contains("<line x1='15350'") and inside.contains("<line x1='14350'")
   expect outside.contains("<rect x='15850' y='500' width='13350' height='20000'>")
   expect labels(outside) == ["B: Back cover, 153.5 mm", "A: Front cover, 143.5 mm"]
-}
-
-test "the note is copied with an entry whose warning moves the button" {
-  set_time_limit(120s)
-  tab = open_tab("/")
-  tab.resize(1400, 1000)
-  tab.click("Zigzag")
-  tab.click("7 panels")
-  tab.click("Copy for your printer")
-  wait(1m)
-  before = tab.bounding_box("Copy for your printer")
-  tab.type("Short cover", "10")
-  click_slowly(tab, "Copy for your printer")
-  expect not tab.bounding_box("Copy for your printer").overlaps(before)
-  note = tab.copied() else panic("nothing was copied")
-  expect note.contains("Folded: 43.86 × 210 mm") and note.contains("is 10.01 mm short")
-  expect tab.is_visible("Measurements copied.")
-  expect tab.is_visible("Many folding machines can’t make a panel under 38.1 mm wide.")
-}
-
-test "a template is downloaded once after an entry whose warning moves the button" {
-  set_time_limit(120s)
-  tab = open_tab("/")
-  tab.resize(1400, 1000)
-  before = tab.bounding_box("Outside template (SVG)")
-  tab.type("Weight", "250")
-  click_slowly(tab, "Outside template (SVG)")
-  expect not tab.bounding_box("Outside template (SVG)").overlaps(before)
-  expect tab.downloads().map(it => it.name) == ["roll-3-panels-outside.svg"]
-  expect tab.is_visible("Paper this heavy can crack at a fold, so ask for it to be scored first.")
 }
 
 test "with no bleed, the artwork and the template end at the trimmed edge" {

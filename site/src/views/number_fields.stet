@@ -1,36 +1,9 @@
 // Fields for numbers. Each takes its entry at Enter or when the focus leaves. An entry that's
-// refused is quoted below the field, which goes back to the figure that's in use.
-import browser
-
+// refused is quoted below the field, which goes back to the figure that's in use. clicks.stet
+// decides when a click takes the focus away.
 import ../rules/design { Measure }
 import ../rules/paper { Grammage }
 import ../state
-
-// Taking an entry can add or remove a message, which would move a pressed control out from under
-// the pointer. So the focus stays in the field until the release. By then the browser has settled
-// what was clicked, and it runs that control's handler once the new figures are drawn.
-task keep_controls_still_while_pressed {
-  document.on_mousedown(event => hold_focus(event), capture: true)
-  document.on_mouseup(_ => release_focus(), capture: true)
-}
-
-// The control that gets the focus at the release.
-var pressed: HTMLElement? = none
-
-fn hold_focus(event: MouseEvent) {
-  @pressed = none
-  if event.button != 0 or document.query_selector(".field input:focus") is none { return }
-  target = event.target?.as<Element>() else return
-
-  // A field, a list or a slider does its job at the press, and needs the focus for it.
-  if target.closest("select, input:not([type=checkbox])") is not none { return }
-  @pressed = target.closest("button, label")?.as<HTMLElement>()
-  if @pressed is not none { event.prevent_default() }
-}
-
-fn release_focus() {
-  @pressed.take()?.focus(focus_visible: false, prevent_scroll: true)
-}
 
 pub view LengthField(measure: Measure) {
   var refused: Text? = none

@@ -36,6 +36,7 @@ pub view Preview(plan: Plan) {
       <button class="small" on.click={move_to(0.0)}>"Open it"</button>
       <input
         type="range"
+        // clicks.stet gives a slider the focus by its id.
         id="how-far-folded"
         aria-label="How far it’s folded"
         min="0"
@@ -43,8 +44,6 @@ pub view Preview(plan: Plan) {
         step="0.01"
         value={edit @progress}
         on.input={move_to.stop()}
-        // A finger works a slider without giving it the focus, so a field would keep its entry.
-        on.pointerup={Window.focus("how-far-folded")}
       />
       <button class="small" on.click={move_to(1.0)}>"Fold it"</button>
     </div>

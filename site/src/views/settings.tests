@@ -1,5 +1,5 @@
 import test_tabs { css, open_tab }
-import ../page_helpers { click_slowly, enter, inside_widths, open_halved_menu, open_short_cover }
+import ../page_helpers { enter, inside_widths, open_halved_menu, open_short_cover }
 
 with test_tabs
 
@@ -189,19 +189,6 @@ test "a roll that doesn't fit names the short cover only if it has one" {
   expect tab.texts(css(".results p")) == [
     "With an allowance of 10 mm, nothing is left of the last panel. Try fewer panels, a wider sheet or a smaller allowance.",
   ]
-}
-
-test "Turn takes an entry that clears a refusal, and then turns the sheet" {
-  set_time_limit(120s)
-  tab = open_short_cover("Roll", "26")
-  tab.resize(1400, 1000)
-  before = tab.bounding_box("Turn")
-  expect tab.count(css(".field small")) == 1
-  tab.type("Short cover", "10")
-  click_slowly(tab, "Turn")
-  expect not tab.bounding_box("Turn").overlaps(before)
-  expect (tab.value("Width"), tab.value("Height")) == ("210", "297")
-  expect tab.value("Short cover") == "10" and tab.count(css(".field small")) == 0
 }
 
 test "a wrapped zigzag starts with five panels, and its covers go round the other three" {

@@ -1,8 +1,59 @@
 import test_tabs { BrowserTab, css, open_tab, wait }
 
-import ../page_helpers { click_slowly, enter, inside_widths }
+import ../page_helpers { enter, inside_widths, open_short_cover }
 
 with test_tabs
+
+// A person's click takes long enough for the page to change between the press and the release.
+fn click_slowly(tab: BrowserTab, control: Str) {
+  tab.hover(control)
+  tab.pointer_down()
+  wait(80ms)
+  tab.pointer_up()
+}
+
+test "the note is copied with an entry whose warning moves the button" {
+  set_time_limit(120s)
+  tab = open_tab("/")
+  tab.resize(1400, 1000)
+  tab.click("Zigzag")
+  tab.click("7 panels")
+  tab.click("Copy for your printer")
+  wait(1m)
+  before = tab.bounding_box("Copy for your printer")
+  tab.type("Short cover", "10")
+  click_slowly(tab, "Copy for your printer")
+  expect not tab.bounding_box("Copy for your printer").overlaps(before)
+  note = tab.copied() else panic("nothing was copied")
+  expect note.contains("Folded: 43.86 × 210 mm") and note.contains("is 10.01 mm short")
+  expect tab.is_visible("Measurements copied.")
+  expect tab.is_visible("Many folding machines can’t make a panel under 38.1 mm wide.")
+}
+
+test "a template is downloaded once after an entry whose warning moves the button" {
+  set_time_limit(120s)
+  tab = open_tab("/")
+  tab.resize(1400, 1000)
+  before = tab.bounding_box("Outside template (SVG)")
+  tab.type("Weight", "250")
+  click_slowly(tab, "Outside template (SVG)")
+  expect not tab.bounding_box("Outside template (SVG)").overlaps(before)
+  expect tab.downloads().map(it => it.name) == ["roll-3-panels-outside.svg"]
+  expect tab.is_visible("Paper this heavy can crack at a fold, so ask for it to be scored first.")
+}
+
+test "Turn takes an entry that clears a refusal, and then turns the sheet" {
+  set_time_limit(120s)
+  tab = open_short_cover("Roll", "26")
+  tab.resize(1400, 1000)
+  before = tab.bounding_box("Turn")
+  expect tab.count(css(".field small")) == 1
+  tab.type("Short cover", "10")
+  click_slowly(tab, "Turn")
+  expect not tab.bounding_box("Turn").overlaps(before)
+  expect (tab.value("Width"), tab.value("Height")) == ("210", "297")
+  expect tab.value("Short cover") == "10" and tab.count(css(".field small")) == 0
+}
 
 type Pointer = mouse | finger
 
