@@ -9,8 +9,8 @@ pub const standing = 0.25
 
 pub data Point { x: F64, y: F64 }
 
-// One panel's edge. `from` is the end that's on the left when the inside is showing.
-pub data Strip { key panel: Int, from: Point, to: Point }
+// One panel, seen from above. `from` is the end that's on the left when the inside is showing.
+pub data PanelEdge { key panel: Int, from: Point, to: Point }
 
 pub fn Point.plus(self, other: Point) -> Point { Point { x: @x + other.x, y: @y + other.y } }
 pub fn Point.opposite(self) -> Point { Point { x: -@x, y: -@y } }
@@ -27,15 +27,15 @@ pub fn trace_edge(
   gap: F64,
   progress: F64 = 1.0,
   heading: F64 = 0.0,
-) -> List<Strip> {
+) -> List<PanelEdge> {
   bends = List.filled_by(fold.panels - 1, crease => bend(fold, crease, progress))
   still_panel = if fold.layer(1) == fold.layers() - 1 { 2 } else { 1 }
   var direction = heading - bends[..still_panel].sum()
   var from = Point { x: 0.0, y: 0.0 }
-  var strips = List<Strip>()
+  var edges = List<PanelEdge>()
   for panel, width in widths {
     to = from.moved(direction, width)
-    strips.push(Strip { panel, from, to })
+    edges.push(PanelEdge { panel, from, to })
     angle = bends.get(panel) else break
 
     // A crease is an arc that's wide enough to go around the layers inside it.
@@ -44,15 +44,15 @@ pub fn trace_edge(
     direction += angle
   }
 
-  centered(strips)
+  centered(edges)
 }
 
 // One row of the finished piece, seen from the end that the cross crease leaves open. Each panel
 // lies straight above or below its twin in the other row, on a layer of its own.
-pub fn folded_row(folding: Folding, row: Row, widths: [F64], gap: F64) -> List<Strip> {
+pub fn folded_row(folding: Folding, row: Row, widths: [F64], gap: F64) -> List<PanelEdge> {
   trace_edge(folding.fold, widths, gap).map(it => {
     y = gap * (F64(folding.layer(it.panel, row)) - F64(folding.layers() - 1) / 2.0)
-    Strip { panel: it.panel, from: Point { x: it.from.x, y }, to: Point { x: it.to.x, y } }
+    PanelEdge { panel: it.panel, from: Point { x: it.from.x, y }, to: Point { x: it.to.x, y } }
   })
 }
 
@@ -84,10 +84,10 @@ fn closing_turn(fold: Fold, crease: Int) -> (Int, Int) {
   }
 }
 
-fn centered(strips: [Strip]) -> List<Strip> {
-  x = middle(strips.map(it => it.from.x) + strips.map(it => it.to.x))
-  y = middle(strips.map(it => it.from.y) + strips.map(it => it.to.y))
-  strips.map(it => Strip {
+fn centered(edges: [PanelEdge]) -> List<PanelEdge> {
+  x = middle(edges.map(it => it.from.x) + edges.map(it => it.to.x))
+  y = middle(edges.map(it => it.from.y) + edges.map(it => it.to.y))
+  edges.map(it => PanelEdge {
     panel: it.panel,
     from: Point { x: it.from.x - x, y: it.from.y - y },
     to: Point { x: it.to.x - x, y: it.to.y - y },
@@ -107,24 +107,24 @@ fn middle(values: [F64]) -> F64 {
 
 // The SVG path of one panel of a folded piece, with half of the crease at each end. The cover is
 // on top.
-pub fn folded_path(strips: [Strip], panel: Int) -> Text {
-  (from, to) = (strips[panel].from, strips[panel].to)
-  (start, end) = folded_ends(strips, panel)
+pub fn folded_path(edges: [PanelEdge], panel: Int) -> Text {
+  (from, to) = (edges[panel].from, edges[panel].to)
+  (start, end) = folded_ends(edges, panel)
   lead_in = "M{pair(start.x, start.y)} Q{pair(start.x, from.y)} {pair(from.x, from.y)}"
   "{lead_in} L{pair(to.x, to.y)} Q{pair(end.x, to.y)} {pair(end.x, end.y)}"
 }
 
 // How far left and right a folded piece reaches, with its creases.
-pub fn folded_extent(rows: [List<Strip>]) -> (F64, F64) {
-  ends = rows.flat_map(strips => strips.map(strip => folded_ends(strips, strip.panel)))
+pub fn folded_extent(rows: [List<PanelEdge>]) -> (F64, F64) {
+  ends = rows.flat_map(edges => edges.map(edge => folded_ends(edges, edge.panel)))
   bounds(ends.map(it => it.0.x) + ends.map(it => it.1.x))
 }
 
-fn folded_ends(strips: [Strip], panel: Int) -> (Point, Point) {
-  (from, to) = (strips[panel].from, strips[panel].to)
+fn folded_ends(edges: [PanelEdge], panel: Int) -> (Point, Point) {
+  (from, to) = (edges[panel].from, edges[panel].to)
   outward = if to.x > from.x { 1.0 } else { -1.0 }
-  start = if panel == 0 { from } else { apex(from, strips[panel - 1].to, -outward) }
-  end = if strips.get(panel + 1) is some(next) { apex(to, next.from, outward) } else { to }
+  start = if panel == 0 { from } else { apex(from, edges[panel - 1].to, -outward) }
+  end = if edges.get(panel + 1) is some(next) { apex(to, next.from, outward) } else { to }
   (start, end)
 }
 

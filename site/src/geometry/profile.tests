@@ -26,10 +26,10 @@ fn is_near(a: F64, b: F64) -> Bool { (a - b).abs() < 0.000001 }
 
 fn expect_folds_flat(fold: Fold, widths: [F64]) {
   widest = max(widths[0], widths[1])
-  for strip in trace_edge(fold, widths, 1.0) {
-    height = F64(fold.layer(strip.panel)) - F64(fold.layers() - 1) / 2.0
-    expect is_near(strip.from.y, height) and is_near(strip.to.y, height)
-    expect max(strip.from.x.abs(), strip.to.x.abs()) < widest / 2.0 + 0.000001
+  for edge in trace_edge(fold, widths, 1.0) {
+    height = F64(fold.layer(edge.panel)) - F64(fold.layers() - 1) / 2.0
+    expect is_near(edge.from.y, height) and is_near(edge.to.y, height)
+    expect max(edge.from.x.abs(), edge.to.x.abs()) < widest / 2.0 + 0.000001
   }
 }
 
@@ -52,26 +52,23 @@ test "any design folds flat in the same way" (design: Design) {
 // Its panels are 2.25, 2.25, 2.125, 2.125 and then four of 2.0625 in, and its allowance is 0.125.
 test "a wrapped zigzag with uneven panels stays inside its covers, and clear of the spine" {
   fold = Fold { style: :wrapped, panels: 8 }
-  strips = trace_edge(fold, standard_widths(fold, :tabloid, :uncoated_card), 1.0)
-  from_spine = strips.map(strip => ((strip.to.x - strips[0].to.x) / 25.4).to_fixed(4))
+  edges = trace_edge(fold, standard_widths(fold, :tabloid, :uncoated_card), 1.0)
+  from_spine = edges.map(edge => ((edge.to.x - edges[0].to.x) / 25.4).to_fixed(4))
   expect from_spine
     == ["0.0000", "2.2500", "0.1250", "2.2500", "0.1875", "2.2500", "0.1875", "2.2500"]
 }
 
-// Whether the ends of `other` are on opposite sides of the line through `strip`.
-fn straddles(strip: Strip, other: Strip) -> Bool {
-  (dx, dy) = (strip.to.x - strip.from.x, strip.to.y - strip.from.y)
-  sides =
-    [other.from, other.to].map(end => dx * (end.y - strip.from.y) - dy * (end.x - strip.from.x))
+// Whether the ends of `other` are on opposite sides of the line through `edge`.
+fn straddles(edge: PanelEdge, other: PanelEdge) -> Bool {
+  (dx, dy) = (edge.to.x - edge.from.x, edge.to.y - edge.from.y)
+  sides = [other.from, other.to].map(end => dx * (end.y - edge.from.y) - dy * (end.x - edge.from.x))
   sides[0] * sides[1] < -0.000001
 }
 
 fn expect_no_crossing(fold: Fold, widths: [F64]) {
   for percent in 0..=100 {
-    strips = trace_edge(fold, widths, 0.1, progress: F64(percent) / 100.0)
-    expect not strips.any(
-      one => strips.any(other => straddles(one, other) and straddles(other, one))
-    )
+    edges = trace_edge(fold, widths, 0.1, progress: F64(percent) / 100.0)
+    expect not edges.any(one => edges.any(other => straddles(one, other) and straddles(other, one)))
   }
 }
 
@@ -91,8 +88,8 @@ test "a short cover gets there without crossing a panel, and leaves its strip" {
     widths = standard_widths(fold, size, :silk, short_cover: millimeters * 1_000_000)
     expect_no_crossing(fold, widths)
     expect_folds_flat(fold, widths)
-    strips = trace_edge(fold, widths, 1.0)
-    (_, piece) = bounds(strips.map(it => (it.to.x - strips[0].to.x).abs()))
+    edges = trace_edge(fold, widths, 1.0)
+    (_, piece) = bounds(edges.map(it => (it.to.x - edges[0].to.x).abs()))
     rounding = if fold.has_tucks() { size.unit.ruler_mark * size.unit.tick } else { 10_000 }
     expect -0.000001 < piece - widths[0] - F64(millimeters) < F64(rounding + 1) / 1_000_000.0
   }

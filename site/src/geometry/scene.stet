@@ -4,7 +4,7 @@ import math { pi }
 import ../rules/faces { Face, is_upside_down }
 import ../rules/folding { CrossFold, Row }
 import ../rules/plan { Plan }
-import ./profile { Point, Strip, trace_edge }
+import ./profile { Point, PanelEdge, trace_edge }
 
 // How far down the picture something moves for each step toward the reader.
 const tilt = 0.3
@@ -129,20 +129,20 @@ fn walls(plan: Plan, progress: F64, scale: F64) -> List<Wall> {
   widths = plan.layout.widths.map(width => F64(width) * scale)
 
   // The gap is too small to see, but it settles which of two closed panels is in front.
-  strips = trace_edge(plan.layout.fold, widths, 0.01, progress: progress, heading: turn_on_table)
-  back_to_front(strips.map(strip => wall(strip, widths[strip.panel], F64(plan.height) * scale)))
+  edges = trace_edge(plan.layout.fold, widths, 0.01, progress: progress, heading: turn_on_table)
+  back_to_front(edges.map(edge => wall(edge, widths[edge.panel], F64(plan.height) * scale)))
 }
 
-fn wall(strip: Strip, width: F64, height: F64) -> Wall {
-  from = Point { x: strip.from.x, y: strip.from.y * tilt - height / 2.0 }
-  to = Point { x: strip.to.x, y: strip.to.y * tilt - height / 2.0 }
+fn wall(edge: PanelEdge, width: F64, height: F64) -> Wall {
+  from = Point { x: edge.from.x, y: edge.from.y * tilt - height / 2.0 }
+  to = Point { x: edge.to.x, y: edge.to.y * tilt - height / 2.0 }
   (face, left, right) = if from.x <= to.x {
     (Face.inside, from, to)
   } else {
     (Face.outside, to, from)
   }
 
-  Wall { panel: strip.panel, face, left, right, width }
+  Wall { panel: edge.panel, face, left, right, width }
 }
 
 // Panels never cross, so among any of them there's one that hides none of the rest.

@@ -6,9 +6,9 @@ import ../rules/folding { Folding }
 pub view FoldedEdge(folding: Folding, widths: List<F64>, gap: F64, ...g) {
   <g fill="none" ...>
     for row in folding.cross.rows() {
-      strips = folded_row(folding, row, widths, gap)
-      for strip in strips {
-        <path class="panel panel-{strip.panel}" d={folded_path(strips, strip.panel)}/>
+      edges = folded_row(folding, row, widths, gap)
+      for edge in edges {
+        <path class="panel panel-{edge.panel}" d={folded_path(edges, edge.panel)}/>
       }
     }
   </g>
