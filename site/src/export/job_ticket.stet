@@ -36,7 +36,7 @@ fn face_lines(plan: Plan, face: Face) -> List<Text> {
   if not plan.cross.is_halved() { return opening + ["Folds at: {folds(plan, face, :bottom)}"] }
 
   turned = plan.upside_down(face)
-  cross_at = plan.unit.show(plan.row_top(:bottom))
+  cross_at = plan.unit.show(plan.cross_crease_at())
   stretches = cross_stretches(plan.layout, plan.cross, face).map(it => {
     "{plan.unit.number(it.span.left)} to {plan.unit.show(it.span.right)} ({bend(it.is_valley)})"
   })

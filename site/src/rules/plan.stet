@@ -82,9 +82,16 @@ pub proof fn flush_unless_asked(design: Design) {
 
 pub fn Plan.folding(self) -> Folding { Folding { fold: @layout.fold, cross: @cross } }
 
-// How far a row is from the top trimmed edge. The bottom row starts at the cross crease.
+// How far the cross crease is from the top trimmed edge.
+pub fn Plan.cross_crease_at(self) -> Int {
+  require @cross.is_halved()
+
+  @height / 2
+}
+
+// How far a row is from the top trimmed edge.
 pub fn Plan.row_top(self, row: Row) -> Int {
-  if row == :bottom and @cross.is_halved() { @height / 2 } else { 0 }
+  if row == :bottom and @cross.is_halved() { @cross_crease_at() } else { 0 }
 }
 
 pub fn Plan.row_height(self, row: Row) -> Int {
@@ -132,8 +139,8 @@ pub fn Plan.fold_lines(self, face: Face) -> List<FoldLine> {
   lines + cross_stretches(@layout, @cross, face).map(it => FoldLine {
     left: @through_bleed(it.span.left, @layout.sheet),
     right: @through_bleed(it.span.right, @layout.sheet),
-    top: @row_top(:bottom),
-    bottom: @row_top(:bottom),
+    top: @cross_crease_at(),
+    bottom: @cross_crease_at(),
     is_valley: it.is_valley,
   })
 }

@@ -163,7 +163,7 @@ view PanelLabel(name: Text, purpose: Role, name_y: F64, is_narrow: Bool, is_turn
 // The rows' heights on the left, and the cross crease's distance from the top edge on the right.
 view RowFigures(plan: Plan, scale: Scale) {
   (left, right) = (-scale.x(plan.bleed) - 12.0, sheet_width + scale.x(plan.bleed) + 20.0)
-  crease = plan.row_top(:bottom)
+  crease = plan.cross_crease_at()
 
   for row in plan.cross.rows() {
     (top, height) = (scale.y(plan.row_top(row)), scale.y(plan.row_height(row)))
