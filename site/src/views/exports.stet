@@ -2,12 +2,12 @@
 import browser
 import icons { Icon }
 
-import ../export/job_ticket
+import ../export/printers_note
 import ../export/template
 import ../rules/faces { Face }
 import ../rules/plan { Plan }
 import ../state
-import ./toolbar
+import ./clipboard
 
 fn download(plan: Plan, face: Face) {
   Files.download(File([template.svg(plan, face)], template.file_name(plan, face)))
@@ -22,7 +22,10 @@ pub view Exports(plan: Plan) {
     }
     <button
       class="primary"
-      on.click={toolbar.copy_text(job_ticket.write(state.current, plan), "Measurements copied.")}
+      on.click={clipboard.copy_text(
+        printers_note.write(state.current, plan),
+        "Measurements copied.",
+      )}
     >
       <Icon name={icons.clipboard_list}/>
       "Copy for your printer"

@@ -8,22 +8,13 @@ import widgets/toasts
 
 import ../rules/design { Design }
 import ../state
-
-pub action copy_text(text: Text, notice: Text) {
-  queue if running
-
-  if await Clipboard.write(text) {
-    toasts.show(notice, kind: :success)
-  } else {
-    toasts.show("This browser wouldn’t copy it.", kind: :error)
-  }
-}
+import ./clipboard
 
 fn page_path() -> Text { router.url.cut('#').0.cut('?').0 }
 
 fn copy_link() {
   query: Href = "?design={json.encode(state.current)}"
-  copy_text("{window.origin}{page_path()}{query}", "Link copied.")
+  clipboard.copy_text("{window.origin}{page_path()}{query}", "Link copied.")
 }
 
 // The design is taken out of the address, or a reload would undo whatever was changed since.

@@ -1,4 +1,4 @@
-// The job in plain words, to paste into a message to a printer.
+// The printer's note: the job in plain words, to paste into a message.
 import ../rules/advice { short_cover_instructions }
 import ../rules/design { Design }
 import ../rules/faces { Face, creases, cross_stretches, spans }
