@@ -1,8 +1,8 @@
 // The printer's note: the job in plain words, to paste into a message.
-import ../rules/advice { short_cover_instructions }
 import ../rules/design { Design }
 import ../rules/faces { Face, creases, cross_stretches, spans }
 import ../rules/folding { Row }
+import ../rules/instructions { cross_fold_sentence, short_cover_sentences }
 import ../rules/plan { Plan }
 
 pub fn write(design: Design, plan: Plan) -> Text {
@@ -18,13 +18,13 @@ pub fn write(design: Design, plan: Plan) -> Text {
     lines.push("Tuck allowance: at least {unit.show(layout.allowance)}")
   }
 
-  lines.append(short_cover_instructions(plan))
-  if plan.cross.order() is some(order) {
+  lines.append(short_cover_sentences(plan))
+  if plan.cross.is_halved() {
     (top, bottom) = (unit.show(plan.row_height(:top)), unit.show(plan.row_height(:bottom)))
     lines.push("Rows: {top} at the top (row 1), {bottom} at the bottom (row 2)")
-    lines.push(order)
   }
 
+  if cross_fold_sentence(plan) is some(sentence) { lines.push(sentence) }
   for face in Face.all { lines.append(face_lines(plan, face)) }
   lines.join("\n")
 }

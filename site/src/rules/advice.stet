@@ -38,17 +38,3 @@ pub fn warnings(design: Design, plan: Plan) -> List<Text> {
 
   found
 }
-
-// What whoever folds it has to know about a short cover. The summary and the note both say this.
-pub fn short_cover_instructions(plan: Plan) -> List<Text> {
-  strip = plan.layout.strip() else return []
-  intent = "It’s meant to be, so don’t fold it flush."
-  var lines: List<Text> = [
-    "The front cover is {plan.unit.show(strip)} short of the open edge. {intent}",
-  ]
-  if plan.layout.fold.style == :parallel {
-    lines.push("Make each crease separately, since no two of them line up.")
-  }
-
-  lines
-}

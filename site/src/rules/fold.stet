@@ -16,20 +16,6 @@ pub table Style | label: Str        | fewest: PanelCount | most: PanelCount {
   wrapped       | "Wrapped zigzag"  | 5                  | 8
 }
 
-// A strip beside a short cover moves a crease off the middle.
-pub fn Style.description(self, has_strip: Bool) -> Str {
-  match self {
-    :half if has_strip => "One fold, off center, like a greeting card."
-    :half => "One fold down the middle, like a greeting card."
-    :roll => "Each panel rolls into the next. With three, it’s the usual tri-fold or letter fold."
-    :zigzag => "Folded back and forth like an accordion, so nothing has to tuck in."
-    :gate => "Two flaps meet in the middle like doors. With four panels, it then folds in half."
-    :parallel if has_strip => "Three parallel folds, so two panels sit inside the other two."
-    :parallel => "Folded in half, and in half again, so two panels sit inside the other two."
-    :wrapped => "A zigzag that pulls out from between a front and a back cover."
-  }
-}
-
 // A gate's flaps have to match, so neither can stop short.
 pub fn Style.takes_short_cover(self) -> Bool { self != :gate }
 

@@ -12,14 +12,6 @@ pub table CrossFold | label: Str {
 
 pub CrossFold is Json
 
-pub fn CrossFold.order(self) -> Str? {
-  match self {
-    :uncrossed => none
-    :halve_first => "The cross fold comes first: the top half folds down, closing the inside."
-    :halve_last => "The cross fold comes last: the top half folds behind, like a map."
-  }
-}
-
 // The bottom row bends as a whole sheet does, so a sheet with no cross fold is all bottom row.
 pub table Row | label: Str | number: Int {
   top         | "Top"      | 1

@@ -1,8 +1,9 @@
 // The folding model, and the figures that are asked for first.
-import ../rules/advice { short_cover_instructions, warnings }
-import ../state
-import ../rules/plan { Plan }
+import ../rules/advice { warnings }
+import ../rules/instructions { cross_fold_sentence, short_cover_sentences, style_sentence }
 import ../rules/mailing { Mailing }
+import ../rules/plan { Plan }
+import ../state
 import ./envelope_card { Verdict }
 import ./preview { Preview }
 
@@ -13,9 +14,9 @@ pub view Overview(plan: Plan, mailing: Mailing) {
     <Preview plan={plan}/>
     <div class="facts">
       <h2>{plan.folding().title()}</h2>
-      <p class="muted">{plan.layout.fold.style.description(plan.layout.strip() is not none)}</p>
-      for line in short_cover_instructions(plan) { <p>{line}</p> }
-      if plan.cross.order() is some(order) { <p class="muted">{order}</p> }
+      <p class="muted">{style_sentence(plan)}</p>
+      for line in short_cover_sentences(plan) { <p>{line}</p> }
+      if cross_fold_sentence(plan) is some(sentence) { <p class="muted">{sentence}</p> }
       <dl>
         <dt>"Folded size"</dt>
         <dd>{unit.show_size(plan.layout.widest(), plan.folded_height())}</dd>
