@@ -1,7 +1,8 @@
 // Serves the built site on the loopback address, and opens it in a headless Chromium.
 import { spawn } from "node:child_process";
 import { once } from "node:events";
-import { mkdtempSync, readFile, rmSync } from "node:fs";
+import { mkdtempSync, readFile } from "node:fs";
+import { rm } from "node:fs/promises";
 import { createServer } from "node:http";
 import { tmpdir } from "node:os";
 import { extname, join } from "node:path";
@@ -75,6 +76,7 @@ export async function withTab(site, use) {
     server.close();
     chromium.kill();
     await exited;
-    rmSync(profile, { recursive: true, force: true, maxRetries: 10 });
+    // Chromium's helpers may still be writing here. Unlike rmSync, rm looks for new files as it retries.
+    await rm(profile, { recursive: true, force: true, maxRetries: 10 });
   }
 }
