@@ -27,6 +27,7 @@ figure :global(.zoomable-buttons) { inset: auto 0 100% auto; scale: 0.85; transf
   .face + .face { margin-top: 1rem }
 }
 
+/* face_placement.stet leaves room for these sizes of type, so change the two together. */
 text { font-size: 15px; text-anchor: middle; fill: var(--foreground) }
 .width, .height, .position, .from-top { font-weight: 600 }
 .from-top.last { text-anchor: start }

@@ -1,28 +1,11 @@
-// Both faces of the flat sheet, as dimensioned drawings.
+// Both faces of the flat sheet, as dimensioned drawings. face_placement.stet places their labels.
 import extra/zoomable { Zoomable }
-import ../rules/faces { Face, Role, Span, creases, is_upside_down, role, spans }
+import ../rules/faces { Face, Span, creases, is_upside_down, role, spans }
 import ../rules/folding { Row }
 import ../rules/plan { Area, Plan }
-
-const sheet_width = 540.0
-
-// The sheet is always drawn at the same width, so that its figures have room. A very tall or very
-// short one is squeezed or stretched to a height that can be read.
-data Scale { across: F64, down: F64 }
-
-fn scale_for(plan: Plan) -> Scale {
-  across = sheet_width / F64(plan.layout.sheet)
-  shortest = if plan.cross.is_halved() { 320.0 } else { 130.0 }
-  Scale { across, down: across.clamp(shortest / F64(plan.height), 860.0 / F64(plan.height)) }
-}
-
-fn Scale.x(self, ticks: Int) -> F64 { F64(ticks) * @across }
-fn Scale.y(self, ticks: Int) -> F64 { F64(ticks) * @down }
-
-// A short cover can be too narrow for its figures. Then its width goes a line higher than the
-// others, and its edge's position a line lower.
-fn extra_line(plan: Plan, scale: Scale) -> F64 {
-  if scale.x(plan.layout.widths[0]) < 60.0 { 18.0 } else { 0.0 }
+import ./face_placement {
+  Scale, Surround, label_for, role_drop, scale_for, sheet_width, surround_for, tag_box, tag_radius,
+  tick_reach,
 }
 
 pub view Faces(plan: Plan) {
@@ -49,8 +32,8 @@ pub view Faces(plan: Plan) {
 view FaceDrawing(plan: Plan, face: Face) {
   scale = scale_for(plan)
   height = scale.y(plan.height)
-  pad_x = scale.x(plan.bleed) + if plan.cross.is_halved() { 36.0 } else { 30.0 }
-  pad_y = scale.y(plan.bleed) + 40.0 + extra_line(plan, scale)
+  around = surround_for(plan, scale)
+  (margin_x, margin_y) = (around.margin_x, around.margin_y)
 
   <figure class="face {face.name}" class.halved={plan.cross.is_halved()}>
     <figcaption>
@@ -60,7 +43,7 @@ view FaceDrawing(plan: Plan, face: Face) {
     </figcaption>
     <Zoomable label="{face.label} face">
       <svg
-        viewBox="{-pad_x} {-pad_y} {sheet_width + 2.0 * pad_x} {height + 2.0 * pad_y}"
+        viewBox="{-margin_x} {-margin_y} {sheet_width + 2.0 * margin_x} {height + 2.0 * margin_y}"
         role="img"
         aria-label="The {face.name} face. Its figures are in the table of measurements."
       >
@@ -73,15 +56,25 @@ view FaceDrawing(plan: Plan, face: Face) {
         }
         for row in plan.cross.rows() {
           for span in spans(plan.layout, face) {
-            <PanelWords plan={plan} face={face} span={span} row={row} scale={scale}/>
+            <PanelWords
+              plan={plan}
+              face={face}
+              span={span}
+              row={row}
+              scale={scale}
+              around={around}
+            />
           }
         }
         <Rectangle class="trim" area={plan.trim_area()} scale={scale}/>
-        <Creases plan={plan} face={face} scale={scale}/>
+        <Creases plan={plan} face={face} scale={scale} around={around}/>
         if plan.cross.is_halved() {
-          <RowFigures plan={plan} scale={scale}/>
+          <RowFigures plan={plan} scale={scale} around={around}/>
         } else {
-          <text class="edge" transform="translate({18.0 - pad_x} {height / 2.0}) rotate(-90)">
+          <text
+            class="edge"
+            transform="translate({around.sheet_height_x} {height / 2.0}) rotate(-90)"
+          >
             {plan.unit.show(plan.height)}
           </text>
         }
@@ -109,70 +102,80 @@ view Paper(plan: Plan, span: Span, row: Row, scale: Scale) {
   </g>
 }
 
-// A panel has its name in the middle. One at the sheet's top has its width above it.
-view PanelWords(plan: Plan, face: Face, span: Span, row: Row, scale: Scale) {
+// A panel has its label in the middle. One at the sheet's top has its width above it.
+view PanelWords(plan: Plan, face: Face, span: Span, row: Row, scale: Scale, around: Surround) {
   (left, right) = (scale.x(span.left), scale.x(span.right))
   area = plan.panel_area(span, row)
   (middle_x, middle_y) = ((left + right) / 2.0, scale.y(area.top) + scale.y(area.height) / 2.0)
-  above = -scale.y(plan.bleed) - 12.0
-  lift = if span.panel == 0 { extra_line(plan, scale) } else { 0.0 }
-
-  // Words that wouldn't fit across every panel run up them, and the name moves up to make room.
-  words_length = if plan.cross.is_halved() { 125.0 } else { 105.0 }
-  is_narrow = plan.layout.widths.any(width => scale.x(width) < words_length)
+  lift = if span.panel == 0 { around.cover_shift } else { 0.0 }
 
   <g class="words">
     <g transform="translate({middle_x} {middle_y})">
-      <PanelLabel
-        name={plan.cross.panel_name(span.panel, row)}
-        purpose={role(plan.folding(), face, span.panel, row)}
-        name_y={if is_narrow { 20.5 - words_length / 2.0 } else { 0.0 }}
-        is_narrow={is_narrow}
-        is_turned={is_upside_down(plan.folding(), face, span.panel, row)}
-      />
+      <PanelLabel plan={plan} face={face} panel={span.panel} row={row} scale={scale}/>
     </g>
     if area.top == 0 {
-      <path class="dimension" d="M{left} {above - 4.0} v8 m0 -4 H{right} m0 -4 v8"/>
-      <text class="width" x={middle_x} y={above - 8.0 - lift}>{plan.unit.number(area.width)}</text>
+      <path class="dimension" d={dimension_across(left, right, around.width_line_y)}/>
+      <text class="width" x={middle_x} y={around.width_y - lift}>
+        {plan.unit.number(area.width)}
+      </text>
     }
   </g>
 }
 
-// An upside-down panel has its name turned as its artwork has to be, and a tag that says so.
-view PanelLabel(name: Text, purpose: Role, name_y: F64, is_narrow: Bool, is_turned: Bool) {
-  role_y = if is_narrow and is_turned { -14.0 } else { 0.0 }
+view PanelLabel(plan: Plan, face: Face, panel: Int, row: Row, scale: Scale) {
+  is_turned = is_upside_down(plan.folding(), face, panel, row)
+  label = label_for(plan, scale, is_turned)
 
   <text
     class="letter"
-    y={name_y}
-    transform="rotate({if is_turned { 180 } else { 0 }} 0 {name_y - 11.0})"
+    y={label.name_y}
+    transform="rotate({label.name_angle} 0 {label.name_middle_y})"
   >
-    {name}
+    {plan.cross.panel_name(panel, row)}
   </text>
-  <g transform="translate(0 22) rotate({if is_narrow { -90 } else { 0 }})">
-    <text class="role" y={role_y}>{purpose.label}</text>
+  <g transform="translate(0 {role_drop}) rotate({label.role_angle})">
+    <text class="role" y={label.role_y}>{role(plan.folding(), face, panel, row).label}</text>
     if is_turned {
-      <g class="upside-down" transform="translate(0 {role_y + 24.0})">
-        <rect x="-56" y="-12" width="112" height="23" rx="5"/>
+      <g class="upside-down" transform="translate(0 {label.tag_y})">
+        <rect
+          x={tag_box.left}
+          y={tag_box.top}
+          width={tag_box.width}
+          height={tag_box.height}
+          rx={tag_radius}
+        />
         <text>"Upside down"</text>
       </g>
     }
   </g>
 }
 
+// The paths of dimension lines, with a tick at each end.
+fn dimension_across(left: F64, right: F64, y: F64) -> Text {
+  tick = "v{2.0 * tick_reach}"
+  "M{left} {y - tick_reach} {tick} m0 {-tick_reach} H{right} m0 {-tick_reach} {tick}"
+}
+
+fn dimension_down(x: F64, top: F64, height: F64) -> Text {
+  tick = "h{2.0 * tick_reach}"
+  "M{x - tick_reach} {top} {tick} m{-tick_reach} 0 v{height} m{-tick_reach} 0 {tick}"
+}
+
 // The rows' heights on the left, and the cross crease's distance from the top edge on the right.
-view RowFigures(plan: Plan, scale: Scale) {
-  (left, right) = (-scale.x(plan.bleed) - 12.0, sheet_width + scale.x(plan.bleed) + 20.0)
+view RowFigures(plan: Plan, scale: Scale, around: Surround) {
   crease = plan.cross_crease_at()
 
   for row in plan.cross.rows() {
     (top, height) = (scale.y(plan.row_top(row)), scale.y(plan.row_height(row)))
-    <path class="dimension" d="M{left - 4.0} {top} h8 m-4 0 v{height} m-4 0 h8"/>
-    <text class="height" transform="translate({left - 8.0} {top + height / 2.0}) rotate(-90)">
+    <path class="dimension" d={dimension_down(around.row_line_x, top, height)}/>
+    <text
+      class="height"
+      transform="translate({around.row_height_x} {top + height / 2.0}) rotate(-90)"
+    >
       {plan.unit.number(plan.row_height(row))}
     </text>
   }
-  <g transform="translate({right} 0) rotate(-90)">
+  <g transform="translate({around.from_top_x} 0) rotate(-90)">
     <text class="edge from-top">"0"</text>
     <text class="from-top" x={-scale.y(crease)}>{plan.unit.number(crease)}</text>
     <text class="edge from-top last" x={-scale.y(plan.height)}>{plan.unit.show(plan.height)}</text>
@@ -180,9 +183,9 @@ view RowFigures(plan: Plan, scale: Scale) {
 }
 
 // The creases, each with its distance from the left edge below it.
-view Creases(plan: Plan, face: Face, scale: Scale) {
-  below = scale.y(plan.height + plan.bleed) + 10.0
-  drop = extra_line(plan, scale)
+view Creases(plan: Plan, face: Face, scale: Scale, around: Surround) {
+  // The cover is at the inside's left edge, and at the outside's right one.
+  drop = around.cover_shift
   (left_drop, right_drop) = if face == :inside { (drop, 0.0) } else { (0.0, drop) }
 
   for i, line in plan.fold_lines(face) key i {
@@ -191,16 +194,16 @@ view Creases(plan: Plan, face: Face, scale: Scale) {
       x1={scale.x(line.left)}
       x2={scale.x(line.right)}
       y1={scale.y(line.top)}
-      y2={if line.bottom < plan.height { scale.y(line.bottom) } else { below }}
+      y2={if line.bottom < plan.height { scale.y(line.bottom) } else { around.crease_end_y }}
     />
   }
-  <text class="edge position" x="0" y={below + 18.0 + left_drop}>"0"</text>
+  <text class="edge position" x="0" y={around.position_y + left_drop}>"0"</text>
   for crease in creases(plan.layout, plan.cross, face, :bottom) {
-    <text class="position" x={scale.x(crease.at)} y={below + 18.0}>
+    <text class="position" x={scale.x(crease.at)} y={around.position_y}>
       {plan.unit.number(crease.at)}
     </text>
   }
-  <text class="edge position" x={sheet_width} y={below + 18.0 + right_drop}>
+  <text class="edge position" x={sheet_width} y={around.position_y + right_drop}>
     {plan.unit.number(plan.layout.sheet)}
   </text>
 }
