@@ -70,7 +70,7 @@ html, body { background: var(--desk); font-variant-numeric: tabular-nums }
 .results p { margin: 0 }
 .results h2 { margin: 0; font: 700 1.35rem var(--font-heading) }
 
-figure { margin: 0; break-inside: avoid }
+figure { margin: 0 }
 figcaption { color: var(--muted-foreground) }
 figcaption strong { margin-right: 0.25rem; color: var(--foreground) }
 
@@ -107,23 +107,40 @@ figcaption strong { margin-right: 0.25rem; color: var(--foreground) }
   .results > :first-child { order: -1 }
 }
 
+/* All of the rules for printing are from here on. A view's own sheet comes after this one, so a rule
+   that overrides it has to be more specific, as `.results .faces` is. */
 @media print {
   html, body { padding: 0; background: none }
-  .settings, .toolbar, .segmented, .zoomable-buttons { display: none }
+  .settings, .toolbar, .segmented, .zoomable-buttons, .results :is(.controls, .choices) { display: none }
   .masthead, .workbench { display: block; padding: 0 0.75rem }
   .masthead { margin-bottom: 1rem }
 
   /* When a page break pushes part of a grid down, Chromium prints the next row on top of it. */
   .results, .results > section { display: block }
+  .results .faces { display: flex }
+  .face { flex: 1 }
   .results > section { padding: 0; border: 0; break-inside: avoid }
   .results > section + section { margin-top: 1.25rem }
   .results > section > * + * { margin-block: 1rem 0 }
 
   /* The summary follows the title, even if its warnings then need a page of their own. */
   .results > section:first-child { break-inside: auto }
-  .overview, .advice, .legend, .results p, .results tr { break-inside: avoid }
+  figure, .overview, .advice, .legend, .results p, .results tr { break-inside: avoid }
   .card-heading { break-after: avoid }
 
   /* Paper can't be scrolled, so a table that's too wide has to wrap. */
   .measurements :is(th, td) { white-space: normal }
+
+  /* Nor can it be panned, so it gets the whole face. The zoom is an inline style. */
+  .face .zoomable-picture { scale: none !important; translate: none !important; transition: none }
+
+  /* A tall face shrinks to fit on one page, along with its caption and the heading above. */
+  .face svg[role="img"] { max-height: 80vh }
+}
+
+/* The faces stack when they can't both have the least width that face_drawing.css gives them. Side
+   by side they need 23rem each, a gap of 1rem, and the workbench's 0.75rem on each side. */
+@media print and (width < calc(2 * 23rem + 1rem + 2 * 0.75rem)) {
+  .results .faces { display: block }
+  .face + .face { margin-top: 1rem }
 }

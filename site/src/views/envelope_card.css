@@ -10,5 +10,3 @@
 .gaps p { flex: 1 1 18rem }
 .row { gap: 0.75rem }
 .badge { font-size: 0.875rem }
-
-@media print { .choices { display: none } }

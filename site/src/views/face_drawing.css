@@ -1,3 +1,4 @@
+/* The rules for printing are in site/style.css, and repeat this least width and this gap. */
 .faces {
   display: grid;
   grid-template-columns: repeat(auto-fit, minmax(min(23rem, 100%), 1fr));
@@ -9,23 +10,6 @@ svg { display: block; width: 100% }
 
 /* The zoom buttons go beside the caption, where they can't cover a figure. */
 figure :global(.zoomable-buttons) { inset: auto 0 100% auto; scale: 0.85; transform-origin: 100% 100% }
-
-/* Paper can't be panned, so it gets the whole face. The zoom is an inline style. */
-@media print {
-  figure :global(.zoomable-picture) { scale: none !important; translate: none !important; transition: none }
-
-  /* A tall face shrinks to fit on one page, along with its caption and the heading above. */
-  svg[role="img"] { max-height: 80vh }
-
-  /* A page may have to break among the faces, so they aren't printed in a grid (see style.css). */
-  .faces { display: flex }
-  .face { flex: 1 }
-}
-
-@media print and (width < 48.5rem) {
-  .faces { display: block }
-  .face + .face { margin-top: 1rem }
-}
 
 /* face_placement.stet leaves room for these sizes of type, so change the two together. */
 text { font-size: 15px; text-anchor: middle; fill: var(--foreground) }

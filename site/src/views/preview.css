@@ -22,5 +22,3 @@ text { fill: currentColor; text-anchor: middle; text-rendering: geometricPrecisi
 .plate { fill: none; stroke: currentColor; stroke-width: 1.75; stroke-linecap: round }
 .course { fill: currentColor }
 .dish { stroke: #2d262238; stroke-width: 2.5 }
-
-@media print { .controls { display: none } }
