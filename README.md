@@ -91,7 +91,7 @@ These are proved for every design, within the limits under "Where the proofs sto
 | Once it's folded | Claims |
 |-|-|
 | No panel sticks out past the cover, except into a short cover's strip. The piece is no wider than its widest panel. | `stays_within_cover`, `folds_to_widest` |
-| In each row, a panel stops at least the allowance short of any crease that's folded around it, such as the spine. It's also that much narrower than the two panels that meet at that crease. | `clears_creases`, `nothing_buckles` |
+| In each row, a panel stops at least the allowance short of any crease that's folded around it, such as the spine. It's also that much narrower than the two panels that meet at that crease. | `rows_clear_creases`, `nothing_buckles` |
 | The piece is no thicker than the layers that are counted for it. | `Fold.layers`, `layers_are_single`, `Folding.layers`, `rows_share_no_layer` |
 | The valleys and mountains agree with the order in which the panels are stacked, and no two creases at the same edge cut through each other. | `folds_as_drawn`, `halves_as_drawn`, `creases_nest`, `cross_stretches_nest` |
 

@@ -1,10 +1,11 @@
 // Where each panel lies once the sheet is folded flat, and the harms that this rules out.
 //
 // The page runs none of this. It folds a Layout on paper, by its widths and the order of its layers
-// alone, so it's a check on the list of what tucks in.
+// alone, so it's a check on the list of what tucks in. With a cross fold, a panel lands in the same
+// place in each row, but on its own layer.
 import ./design { Design }
 import ./faces { Face, creases, cross_stretches, role }
-import ./fold { PanelIndex, full_cover, wraps_around }
+import ./fold { PanelIndex, full_cover }
 import ./folding { CrossFold, Folding, Row }
 import ./layout { Layout }
 import ./plan { Plan, work_out }
@@ -61,19 +62,6 @@ pub proof fn folds_to_widest(layout: Layout, one: PanelIndex, other: PanelIndex)
   claim right_of(layout, one) - left_of(layout, other) <= layout.widest()
 }
 
-// A panel stops at least an allowance short of any crease that's folded around it, such as a spine.
-pub proof fn clears_creases(layout: Layout, crease: PanelIndex, panel: PanelIndex) {
-  require crease < layout.fold.panels - 1 and panel < layout.fold.panels
-  require wraps_around(layout.fold, crease, panel)
-
-  spec bend = edge_at(layout, crease + 1)
-  claim if bend == right_of(layout, crease) {
-    right_of(layout, panel) + layout.allowance <= bend
-  } else {
-    bend + layout.allowance <= left_of(layout, panel)
-  }
-}
-
 // Panels on the same layer don't overlap, so the piece is no thicker than its count of layers.
 pub proof fn layers_are_single(layout: Layout, one: PanelIndex, other: PanelIndex) {
   require one < other < layout.fold.panels
@@ -82,8 +70,7 @@ pub proof fn layers_are_single(layout: Layout, one: PanelIndex, other: PanelInde
     or right_of(layout, other) <= left_of(layout, one)
 }
 
-// The rest is about both rows at once. A panel lands in the same place in each, but on its own
-// layer.
+// Whether a layer is inside the bend that joins two others.
 pub spec fn is_between(layer: Int, one: Int, other: Int) -> Bool {
   min(one, other) < layer < max(one, other)
 }
@@ -140,8 +127,9 @@ pub proof fn cross_stretches_nest(folding: Folding, one: PanelIndex, other: Pane
   )
 }
 
-// A panel stops an allowance short of a crease that's folded around it, whichever rows they're in.
-// That leaves out the crease's own two letters, since a doubled sheet goes round a bend as one.
+// A panel stops at least an allowance short of any crease that's folded around it, such as a spine,
+// with no cross fold or whichever rows they're in. That leaves out the crease's own two letters,
+// since a doubled sheet goes round a bend as one.
 pub proof fn rows_clear_creases(
   layout: Layout,
   cross: CrossFold,

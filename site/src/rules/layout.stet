@@ -55,7 +55,7 @@ spec fn never_widens(widths: [Int], from: Int) -> Bool {
 
 // The sheet that would leave the innermost panel two ticks wide. Each other panel is wider by an
 // allowance for each level that it's farther out, as in 2 + 2 + 1 for a roll of four.
-spec fn narrowest_sheet(fold: Fold, allowance: Int) -> Int {
+pub spec fn narrowest_sheet(fold: Fold, allowance: Int) -> Int {
   2 * fold.panels + match fold.style {
     :half | :zigzag => 0
     :gate | :parallel | :wrapped => 2 * allowance
@@ -70,7 +70,7 @@ spec fn narrowest_sheet(fold: Fold, allowance: Int) -> Int {
 
 // What a short cover adds to that. B is wider by all of it, and a zigzag's later panels by all but
 // a tick.
-spec fn room_for_strip(fold: Fold, short_cover: Int) -> Int {
+pub spec fn room_for_strip(fold: Fold, short_cover: Int) -> Int {
   short_cover + if fold.style == :zigzag { (fold.panels - 2) * max(short_cover - 1, 0) } else { 0 }
 }
 
@@ -103,7 +103,6 @@ pub fn divide(
   claim if result is some(made) and made.strip() is some(strip) { strip <= short_cover + step }
 
   spec rest = sheet - room_for_strip(fold, short_cover)
-  claim if rest >= 30 * (allowance + step) { result is not none }
   claim if rest >= narrowest_sheet(fold, allowance) { result is not none }
 
   divide_in_steps(fold, sheet, allowance, step, short_cover)
@@ -177,11 +176,9 @@ fn stepped_widths(fold: Fold, sheet: Ticks, allowance: Ticks, step: Step) -> Lis
   claim result.size == fold.panels and result.sum() == sheet
   claim tucks_are_narrower(fold, result, allowance)
   claim result[0] == result[1] and never_widens(result, 0)
-  claim if sheet >= 30 * (allowance + step) {
-    every width in result { width > 0 }
-  }
 
-  claim if step == 1 and sheet >= narrowest_sheet(fold, allowance) {
+  // No panel vanishes if the sheet is wide enough when it and the allowance are counted in steps.
+  claim if sheet.ceil_div(step) >= narrowest_sheet(fold, allowance.ceil_div(step)) {
     every width in result { width > 0 }
   }
 

@@ -2,7 +2,7 @@
 import ./design { Design }
 import ./faces { Face, Span, creases, cross_stretches, is_upside_down, spans }
 import ./folding { CrossFold, Folding, Row }
-import ./layout { Layout, divide, none_is_narrower }
+import ./layout { Layout, divide, narrowest_sheet, none_is_narrower, room_for_strip }
 import ./length { Ticks, Unit, millimeter }
 
 // Both rows of a halved sheet have the one layout, so its rules hold in each.
@@ -39,8 +39,8 @@ pub fn work_out(design: Design) -> Plan? {
   }
 
   // Refusing every design would keep the claims above.
-  spec rest = design.ticks(:width) - (design.fold.panels - 1) * design.short_cover_in_use()
-  claim if rest >= 30 * (design.ticks(:allowance) + design.unit.ruler_mark) { result is not none }
+  spec rest = design.ticks(:width) - room_for_strip(design.fold, design.short_cover_in_use())
+  claim if rest >= narrowest_sheet(design.fold, design.ticks(:allowance)) { result is not none }
 
   claim never panics
 
