@@ -8,7 +8,7 @@ A calculator for folded flyers and menus. It narrows the panels that tuck inside
 
 A length can be typed as `8.5`, `8 1/2` or `210 mm`, and is taken at Enter or when you leave the field. A click or a tap on any control, straight from a field, takes the entry and then does that control's job, once, with the new figures. The panels and the envelope's verdict use it as the field then shows it, to 0.01 mm or 0.0001 in, while the weight and the postage band use the sheet's and envelope's sizes as typed. The paper's thickness is always used as typed, and is shown to 0.001 mm or 0.0001 in.
 
-The browser keeps your design, and Copy link shares it. A design that's replaced by a link, by Start over or by Undo is kept under Earlier designs. If the browser's storage is too full for that, a saved design isn't replaced, and the page says why. A browser that has saved nothing still opens links and calculates.
+The browser keeps what you have entered, and Copy link shares it. A design that's replaced by a link, by Start over or by Undo is kept under Earlier designs, except as "Known limits" says. If the browser's storage is too full for that, a saved design isn't replaced, and the page says why. A browser that has saved nothing still opens links and calculates.
 
 It's written in Stet, whose pages are experimental, and it has only been tried in Chromium.
 
@@ -70,7 +70,7 @@ These hold on A4 and Letter, upright or sideways, with margins up to 0.75 in.
 - **Front and back.** The front is the outside, with the cover. A style's folds run along the sheet's height, and it's turned over from left to right.
 - **Units.** Choosing a standard sheet changes to the unit that it's sold in. Blank margins take that unit's usual figures.
 - **"Smallest that fits"** goes by area, and picks from ISO envelopes for millimeters and US ones for inches. If none of those fits, it tries the others, so in inches a 12 in tall flyer gets a C4. If nothing fits, it shows the unit's largest failing.
-- **One design at a time.** Every tab shows the same one, and a tab says so if another replaces it. Earlier designs has no limit, and nothing is removed from it.
+- **One design at a time.** Every tab shows the same one, and a tab usually says so if another replaces it. Earlier designs has no limit, and nothing is removed from it.
 - **Weights are estimates,** rounded up, for an envelope of 90 gsm paper. The paper thicknesses are typical ones. The domestic bands for Royal Mail, USPS and Deutsche Post haven't been checked against those carriers' current guides, and no prices are given.
 
 ## The rules that it keeps
@@ -157,6 +157,15 @@ These are proved for every design, within the limits under "Where the proofs sto
 - The rules under "The printout". test/printout.mjs has Chromium print PDFs, and reads back where each drawing and piece of text landed. It takes a drawing as a whole, so it doesn't compare the labels inside one.
 
 Tests also check that zooming doesn't change the printout, that a 16-panel zigzag's labels don't overlap on a phone, and that a 2 mm cover's figures don't either. The creases' colors and dark mode have only been looked at, and the templates haven't been opened in a design program.
+
+## Known limits
+
+- A refusal stays if the figure in use is typed again, as with 10, 26 and 10 in Short cover.
+- A tab isn't always told that another replaced its design.
+- Of two links that open at the same moment, one's design may not be kept.
+- After full storage has stopped a replacement, Earlier designs can list an unsaved copy until a reload.
+- A link with a misspelled field opens with that field's default.
+- A figure that's typed but not entered is lost on a reload.
 
 ## The code
 
