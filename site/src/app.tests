@@ -1,6 +1,7 @@
 import json
-import test_tabs { css, open_tab }
+import test_tabs { css, open_tab, wait }
 
+import ./page_helpers { copy_printers_note, enter, inside_widths }
 import ./rules/design { Design }
 
 with test_tabs
@@ -17,6 +18,41 @@ test "the page opens on an A4 letter fold" {
   expect tab.texts(css(".inside .width")) == ["99.5", "99.5", "98"]
   expect tab.texts(css(".inside .position")) == ["0", "99.5", "199", "297"]
   expect tab.count(css(".outside .mountain")) == 2 and tab.count(css(".inside .valley")) == 2
+}
+
+test "the example in README.md runs as shown" {
+  tab = open_tab("/")
+  enter(tab, "Short cover", "10")
+  expect inside_widths(tab) == ["96.5", "106.5", "94"]
+  expect tab.texts(css(".outside .role")) == ["Tucks in", "Back cover", "Front cover"]
+  tab.click("Fold it")
+  wait(3s)
+  expect tab.value("How far it’s folded") == "1"
+  expect tab.texts(css(".facts dd"))[3..] == ["DL fits", "about 14.5 g"]
+  expect tab.texts(css(".gaps p"))[0] == "Across the panels: 3.11 mm to spare."
+  expect tab.texts(css(".band p")) == ["Royal Mail: Letter, up to 100 g"]
+  tab.click("Outside template (SVG)")
+  tab.click("Inside template (SVG)")
+  expect tab.downloads().size == 2
+  expect copy_printers_note(tab) == """
+    Roll fold, 3 panels
+    Trimmed sheet: 297 × 210 mm
+    With 3 mm bleed: 303 × 216 mm
+    Folded: 106.5 × 210 mm
+    Paper: 150 gsm, 0.13 mm thick
+    Tuck allowance: at least 1.5 mm
+    The front cover is 10 mm short of the open edge. It’s meant to be, so don’t fold it flush.
+
+    Outside (front), from the left trimmed edge
+    Panels: 94 mm, 106.5 mm, 96.5 mm
+    Folds at: 94 mm (mountain), 200.5 mm (mountain)
+
+    Inside (back), from the left trimmed edge
+    Panels: 96.5 mm, 106.5 mm, 94 mm
+    Folds at: 96.5 mm (valley), 203 mm (valley)
+    """
+  enter(tab, "Short cover", "12")
+  expect tab.texts(css(".verdict")) == ["C6/5 fits"]
 }
 
 test "it fits a phone" {
